@@ -1,0 +1,18 @@
+# Notes
+
+## Open questions about the spec
+- **What if one chamber shows no decay?** Its rate has no logarithm. The whole file is refused and
+  the chamber is named, since dropping it silently would hide evidence from the conservator.
+- **What if the activation energy is positive, but its interval reaches zero?** The spec refuses
+  only an energy that is zero or negative, so the prediction is made, with a warning.
+- **How close is "a single temperature"?** Only equal temperatures count as one. Chambers at 80 and
+  80.1 °C are fitted, and the interval is as wide as such data deserves.
+
+## Rules that must always hold
+1. I get no lifetime from data at a single temperature, however many chambers supplied it.
+2. I get no lifetime from a fit whose activation energy is zero or negative.
+3. A distant extrapolation never looks surer than it is: the interval carries the uncertainty of
+   the slope, of the intercept and their correlation, and holds the truth as often as it says.
+4. If my paper follows the Arrhenius law, I get its true activation energy and lifetime.
+5. None of my measurements is skipped or misread silently. A bad one is refused, with its line.
+6. I never see an infinity, a NaN or a backward interval in place of an answer.
