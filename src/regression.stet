@@ -1,0 +1,50 @@
+// Weighted least squares for a straight line.
+import math
+
+// A point's weight is the reciprocal of its y's variance.
+pub data Point { x: F64, y: F64, weight: F64 = 1.0 }
+
+// The line is anchored at the weighted center of its points, and not at x = 0. The errors of its
+// height there and of its slope are uncorrelated, so no variance is a difference of large numbers.
+pub data Line {
+  center_x: F64,
+  center_y: F64,
+  slope: F64,
+  center_variance: F64,
+  slope_variance: F64,
+  span: F64,    // from the least x to the greatest
+  misfit: F64,  // the weighted sum of the squared residuals
+}
+
+// Returns none if the points don't have two different x's, or are too extreme for floats.
+pub fn fit_line(points: [Point]) -> Line? {
+  span = (try points.max_by(point => point.x)).x - (try points.min_by(point => point.x)).x
+  if span == 0.0 { return none }
+
+  weight = math.sum_of(points, point => point.weight)
+  center_x = math.sum_of(points, point => point.weight * point.x) / weight
+  center_y = math.sum_of(points, point => point.weight * point.y) / weight
+  centered = points.map(point => Point { ..point, x: point.x - center_x, y: point.y - center_y })
+
+  spread = math.sum_of(centered, point => point.weight * point.x * point.x)
+  slope = math.sum_of(centered, point => point.weight * point.x * point.y) / spread
+  misfit = math.sum_of(centered, point => point.weight * (point.y - slope * point.x).powi(2))
+  center_variance = 1.0 / weight
+  slope_variance = 1.0 / spread
+
+  parts = [weight, spread, slope, misfit, center_variance, slope_variance]
+  if not parts.all(part => part.is_finite()) { return none }
+  Line { center_x, center_y, slope, center_variance, slope_variance, span, misfit }
+}
+
+pub fn Line.height_at(self, x: F64) -> F64 { @center_y + @slope * (x - @center_x) }
+
+// The variance of `height_at(x)`. In terms of the intercept a and the slope b, this is exactly
+// var(a) + 2 x cov(a, b) + x² var(b), since cov(a, b) is -center_x var(b).
+pub fn Line.variance_at(self, x: F64) -> F64 {
+  distance = x - @center_x
+  @center_variance + distance * distance * @slope_variance
+}
+
+// The correlation between the errors of the slope and of the intercept at x = 0.
+pub fn Line.correlation(self) -> F64 { -@center_x * (@slope_variance / @variance_at(0.0)).sqrt() }
