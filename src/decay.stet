@@ -1,0 +1,63 @@
+// Finds each chamber's rate of first-order decay, in which value = start × exp(-rate × days).
+import math
+import ./measurements { Celsius, Chamber }
+import ./refusal { Refusal }
+import ./regression { Line, Point }
+
+// The least change in a logarithm that counts as real: one part in a billion. That's far above the
+// rounding of floats, and far below what any instrument can see.
+pub const resolution = 1e-9
+
+pub data Rate {
+  chamber: Text,
+  celsius: Celsius,
+  sample_count: Size,
+  per_day: F64,
+  relative_error: F64,  // the standard error over the rate, which is also that of its logarithm
+}
+
+// `freedom` is the number of samples beyond the two that each chamber's line needs. If it's 0,
+// nothing shows the samples' scatter, and each `relative_error` is only that of rounding.
+pub data Decay { rates: List<Rate>, freedom: Int }
+
+// Each chamber has its own starting value. They share one estimate of the samples' scatter, so that
+// a chamber whose few samples line up by luck doesn't outweigh the others.
+pub fn measure(chambers: [Chamber]) -> Decay {
+  lines = chambers.map(chamber => falling_line(chamber))
+  freedom = chambers.sum(chamber => chamber.samples.size - 2)
+  misfit = math.sum_of(lines, line => line.misfit)
+
+  // Perfect data would otherwise have infinite weight.
+  scatter = if freedom > 0 { max((misfit / F64(freedom)).sqrt(), resolution) } else { resolution }
+
+  var rates = List<Rate>()
+  for index, chamber in chambers {
+    line = lines[index]
+    rates.push(Rate {
+      chamber: chamber.name,
+      celsius: chamber.celsius,
+      sample_count: chamber.samples.size,
+      per_day: -line.slope,
+      relative_error: scatter * line.slope_variance.sqrt() / -line.slope,
+    })
+  }
+
+  Decay { rates, freedom }
+}
+
+// True if the line drops by more than rounding could explain. The slope of flat data can come out
+// a hair to either side of zero, so its sign alone isn't enough.
+pub fn is_falling(line: Line) -> Bool { line.slope < 0.0 and -line.slope * line.span > resolution }
+
+// The logarithm of the chamber's values, against days.
+fn falling_line(chamber: Chamber) -> Line {
+  samples = chamber.samples
+  if samples.all(sample => sample.days == samples[0].days) {
+    fail Refusal.single_time(chamber.name)
+  }
+
+  points = samples.map(sample => Point { x: sample.days, y: sample.value.ln() })
+  line = regression.fit_line(points) else fail Refusal.out_of_range
+  if not is_falling(line) { fail Refusal.no_decay(chamber.name) }
+  line
+}

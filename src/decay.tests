@@ -1,0 +1,40 @@
+import ./helpers { chamber_of }
+
+test "a value that halves every ten days" {
+  decay = measure([chamber_of("A", 80, [(20, 25), (0, 100), (10, 50), (30, 12.5)])])
+  expect decay.rates[0].per_day.is_near(0.06931471805599453, 1e-15)
+  expect 0.0 < decay.rates[0].relative_error < 1e-8
+  expect decay.freedom == 2
+}
+
+// A's logarithms are 0, -1.3 and -2, which miss their line by 0.1, -0.2 and 0.1. So the variance of
+// a sample is 0.06, and each slope's is 0.06 / 2.
+test "the chambers share one estimate of scatter" {
+  decay = measure([
+    chamber_of("A", 80, [(0, 1), (1, F64(-1.3).exp()), (2, F64(-2).exp())]),
+    chamber_of("B", 90, [(0, 1), (2, F64(-8).exp())]),
+  ])
+  expect decay.freedom == 1
+  expect decay.rates[0].relative_error.is_near(F64(0.03).sqrt(), 1e-12)
+  expect decay.rates[1].relative_error.is_near(F64(0.03).sqrt() / 4.0, 1e-12)
+}
+
+test "a chamber needs two times" {
+  expect measure([chamber_of("A", 80, [(5, 100)])]) fails :single_time("A")
+  expect measure([chamber_of("A", 80, [(5, 100), (5, 90), (5, 80)])]) fails :single_time("A")
+}
+
+test "a chamber that gains is refused" {
+  expect measure([chamber_of("A", 80, [(0, 90), (5, 100)])]) fails :no_decay("A")
+}
+
+test "rounding never gives a steady chamber a rate" (tenths: u16, later: List<u8>) {
+  value = F64(tenths) / 10.0 + 0.1
+  var readings: List<(F64, F64)> = [(0, value), (0.7, value)]
+  for days in later { readings.push((F64(days) / 10.0, value)) }
+  expect measure([chamber_of("A", 80, readings)]) fails :no_decay("A")
+}
+
+test "times that overflow are refused" {
+  expect measure([chamber_of("A", 80, [(0, 100), (1e300, 90)])]) fails :out_of_range
+}
