@@ -3,7 +3,7 @@ const halvings = 64
 
 // Finds where `is_enough` turns from false to true between `low` and `high`, by bisection. The
 // answer errs on the high side.
-pub fn least_sufficient(low: F64, high: F64, is_enough: fn(F64) -> Bool) -> F64 {
+pub fn least_sufficient<E>(low: F64, high: F64, is_enough: fn(F64) -> Bool fails E) -> F64 {
   var below = low, above = high
   for _ in 0..halvings {
     middle = below + (above - below) / 2.0

@@ -1,0 +1,80 @@
+// Fits the Arrhenius law, ln(rate) = ln(A) - energy / (R × kelvin), to the chambers' rates.
+import ./decay { Rate }
+import ./measurements { Celsius, Chamber }
+import ./refusal { Refusal }
+import ./regression { Line, Point }
+import ./search
+
+const gas_constant = 0.008314462618  // in kJ/(mol K)
+
+// Only `fit` makes one, so whatever takes a Fit has had the refusals applied.
+pub type Fit {
+  pub readonly line: Line,  // ln(rate per day) against 1 / kelvin
+  pub readonly rates: List<Rate>,
+  pub readonly sample_freedom: Int,   // degrees of freedom for the scatter within the chambers
+  pub readonly chamber_freedom: Int,  // and for the chambers' scatter around the line
+}
+  claim @line.slope < 0.0 and energy_of(@line) > 0.0
+
+pub fn reciprocal_kelvin(celsius: Celsius) -> F64 { 1.0 / (celsius + 273.15) }
+
+// The activation energy, in kJ/mol.
+pub fn energy_of(line: Line) -> F64 { -line.slope * gas_constant }
+
+pub fn fit(chambers: [Chamber]) -> Fit {
+  claim if chambers.size > 0
+      and (every chamber in chambers { chamber.celsius == chambers[0].celsius }) {
+    fails Refusal.single_temperature
+  }
+
+  claim if chambers.size == 0 { fails }
+
+  first = chambers.first() else fail Refusal.no_measurements
+  if chambers.all(chamber => chamber.celsius == first.celsius) { fail Refusal.single_temperature }
+
+  measured = decay.measure(chambers)
+  chamber_freedom = chambers.size - 2
+  if measured.freedom == 0 and chamber_freedom == 0 { fail Refusal.nothing_to_spare }
+
+  points = points_of(measured.rates)
+  line = line_through(points, chamber_variance(points))
+  if not (decay.is_falling(line) and energy_of(line) > 0.0) { fail Refusal.energy_not_positive }
+  Fit { line, rates: measured.rates, sample_freedom: measured.freedom, chamber_freedom }
+}
+
+// In a chamber that has barely aged, scatter can make the rate many times too high, and so make its
+// relative error look small. So where a first line puts the rate lower than was measured, the error
+// is taken relative to that lower rate.
+fn points_of(rates: [Rate]) -> List<Point> {
+  points = rates.map(rate => Point {
+    x: reciprocal_kelvin(rate.celsius),
+    y: rate.per_day.ln(),
+    weight: rate.relative_error.powi(-2),
+  })
+
+  first_line = line_through(points)
+  points.map(point => {
+    log_excess = max(point.y - first_line.height_at(point.x), 0.0)
+    Point { ..point, weight: point.weight * (-2.0 * log_excess).exp() }
+  })
+}
+
+// Chambers differ in ways that their own samples can't show, such as humidity. This is Paule and
+// Mandel's estimate of the variance that adds: the least that brings the misfit down to what chance
+// would give.
+fn chamber_variance(points: [Point]) -> F64 {
+  expected_misfit = F64(points.size - 2)
+  if points.size == 2 or line_through(points).misfit <= expected_misfit { return 0 }
+
+  // This much would explain the misfit even if the samples had no scatter.
+  most = line_through(points.map(point => Point { ..point, weight: 1 })).misfit / expected_misfit
+  search.least_sufficient(0, most, tried => line_through(points, tried).misfit <= expected_misfit)
+}
+
+fn line_through(points: [Point], added_variance: F64 = 0.0) -> Line {
+  reweighted = points.map(point => {
+    Point { ..point, weight: point.weight / (1.0 + point.weight * added_variance) }
+  })
+
+  regression.fit_line(reweighted) else fail Refusal.out_of_range
+}
