@@ -5,7 +5,7 @@ import ./refusal { Refusal }
 import ./regression { Line, Point }
 import ./search
 
-const gas_constant = 0.008314462618  // in kJ/(mol K)
+pub const gas_constant = 0.008314462618  // in kJ/(mol K)
 
 // Only `fit` makes one, so whatever takes a Fit has had the refusals applied.
 pub type Fit {

@@ -7,6 +7,7 @@ pub type Refusal =
   | no_decay(chamber: Text)
   | nothing_to_spare
   | energy_not_positive
+  | unbounded_life
   | out_of_range
 
 pub fn Refusal.message(self) -> Text {
@@ -21,6 +22,8 @@ pub fn Refusal.message(self) -> Text {
       "two chambers with two measurements each can't show their own uncertainty: add one more"
     :energy_not_positive =>
       "the fitted activation energy is zero or negative, so heat doesn't speed this aging"
+    :unbounded_life =>
+      "the shelf life's interval is beyond the range of numbers: the data can't reach that far"
     :out_of_range => "the numbers are too large or too small to work with"
   }
 }

@@ -1,0 +1,79 @@
+// Turns a fit into intervals: for a shelf life, and for the law's own two constants.
+import ./arrhenius { Fit }
+import ./measurements { Celsius }
+import ./refusal { Refusal }
+import ./student { Confidence }
+
+const days_per_year = 365.25
+
+// In percent of the starting value.
+pub type Loss = F64 where 0.0 < it < 100.0, "has to be a percentage, above 0 and below 100"
+
+pub data Interval { low: F64, estimate: F64, high: F64 }
+
+pub type Prediction {
+  pub readonly years: Interval,
+  pub readonly energy: Interval,      // in kJ/mol
+  pub readonly log_factor: Interval,  // ln(A), where A is per day
+}
+  claim is_sound(@years) and is_sound(@energy) and is_sound(@log_factor)
+  claim @years.low > 0.0
+
+fn is_sound(interval: Interval) -> Bool {
+  interval.low.is_finite()
+    and interval.high.is_finite()
+    and interval.low <= interval.estimate <= interval.high
+}
+
+pub fn predict(fit: Fit, shelf: Celsius, loss: Loss, confidence: Confidence) -> Prediction {
+  line = fit.line
+  multiplier = coverage_factor(fit, confidence)
+
+  // The loss is reached when rate × days is this.
+  decayed = -(-loss / 100.0).log1p()
+  x = arrhenius.reciprocal_kelvin(shelf)
+  log_years = around(
+    (decayed / days_per_year).ln() - line.height_at(x),
+    multiplier * line.variance_at(x).sqrt(),
+  )
+  years = Interval {
+    low: log_years.low.exp(),
+    estimate: log_years.estimate.exp(),
+    high: log_years.high.exp(),
+  }
+
+  energy_error = arrhenius.gas_constant * line.slope_variance.sqrt()
+  energy = around(arrhenius.energy_of(line), multiplier * energy_error)
+  log_factor = around(line.height_at(0), multiplier * line.variance_at(0).sqrt())
+
+  if not (years.low > 0.0 and is_sound(years) and is_sound(energy) and is_sound(log_factor)) {
+    fail Refusal.unbounded_life
+  }
+
+  Prediction { years, energy, log_factor }
+}
+
+fn around(estimate: F64, margin: F64) -> Interval {
+  Interval { low: estimate - margin, estimate, high: estimate + margin }
+}
+
+// How many of the line's standard errors go on each side of an estimate. The samples' scatter gives
+// one answer, and the chambers' scatter around the line gives another (Hartung and Knapp's). Taking
+// the larger means that neither many samples nor a few chambers that line up by luck can hide the
+// other kind of doubt.
+fn coverage_factor(fit: Fit, confidence: Confidence) -> F64 {
+  by_samples = if fit.sample_freedom == 0 {
+    0.0
+  } else {
+    student.critical_value(confidence, fit.sample_freedom)
+  }
+
+  by_chambers = if fit.chamber_freedom == 0 {
+    0.0
+  } else {
+    scatter = (fit.line.misfit / F64(fit.chamber_freedom)).sqrt()
+    student.critical_value(confidence, fit.chamber_freedom) * scatter
+  }
+
+  max(by_samples, by_chambers)
+}

@@ -1,0 +1,75 @@
+import ./helpers { chamber_of, exact_chamber, true_rate }
+import ./measurements { Chamber }
+
+type Energy = Int where 1 <= it <= 200
+type Shelf = Int where -40 <= it <= 120
+type Percent = Int where 1 <= it <= 99
+
+test "exact data gives the time that the loss takes" (energy: Energy, shelf: Shelf, loss: Percent) {
+  chambers = [60.0, 75.0, 90.0].map(oven => exact_chamber(oven, true_rate(F64(energy), oven)))
+  prediction = predict(arrhenius.fit(chambers), F64(shelf), F64(loss), 95)
+
+  days = prediction.years.estimate * 365.25
+  percent_left = 100.0 * (-true_rate(F64(energy), F64(shelf)) * days).exp()
+  expect percent_left.is_near(F64(100 - loss), 1e-6)
+  expect prediction.energy.estimate.is_near(F64(energy), 1e-6)
+  expect prediction.log_factor.estimate.is_near(true_rate(F64(energy), 1e15).ln(), 1e-6)
+}
+
+// Its logarithms miss their line by 0.01, -0.02 and 0.01, and the line drops by 1.
+fn scattered_chamber(celsius: F64, rate: F64) -> Chamber {
+  steps: List<(F64, F64)> = [(0, 0.01), (0.5, -0.02), (1, 0.01)]
+  readings = steps.map(((decayed, error)) => (decayed / rate, (error - decayed).exp()))
+  chamber_of("at {celsius}", celsius, readings)
+}
+
+fn log_margin(chambers: [Chamber], shelf: F64) -> F64 {
+  years = predict(arrhenius.fit(chambers), shelf, 50, 95).years
+  (years.high / years.low).ln() / 2.0
+}
+
+// A line through two points is a weighted sum of them, so its variance needs no slope or intercept.
+// Leaving out their correlation, or either one's variance, would miss this by far.
+test "with two chambers, the margin is that of their two rates" (shelf: Shelf) {
+  x = 1.0 / (F64(shelf) + 273.15)
+  share = (x - 1.0 / 343.15) / (1.0 / 363.15 - 1.0 / 343.15)
+  rate_variance = 0.0006 / 0.5
+  variance = rate_variance * (share * share + (1.0 - share) * (1.0 - share))
+
+  chambers = [scattered_chamber(70, 0.01), scattered_chamber(90, 0.06)]
+  expect log_margin(chambers, F64(shelf)).is_near(4.302653 * variance.sqrt(), 1e-5)
+}
+
+// Two chambers at 80 °C differ by 0.2 in logarithm, so their mean has a standard error of 0.1.
+test "chambers that disagree are judged on their own few degrees of freedom" {
+  chambers = [
+    exact_chamber(80, 0.01 * F64(0.1).exp()),
+    exact_chamber(80, 0.01 * F64(-0.1).exp()),
+    exact_chamber(90, 0.03),
+  ]
+  expect log_margin(chambers, 80).is_near(12.7062 * 0.1, 1e-4)
+}
+
+test "chambers that line up by luck keep their samples' doubt" {
+  chambers = [80.0, 80.0, 90.0].map(oven => scattered_chamber(oven, true_rate(100, oven)))
+  expect log_margin(chambers, 90).is_near(3.182446 * F64(0.0006 / 0.5).sqrt(), 1e-6)
+}
+
+test "the colder the shelf, the wider the interval" (wobbles: [i8; 4]) {
+  var chambers = List<Chamber>()
+  for index, oven in [60.0, 70.0, 80.0, 90.0] {
+    chambers.push(scattered_chamber(oven, true_rate(100, oven + F64(wobbles[index]) / 50.0)))
+  }
+
+  for shelf in -40..60 by 10 {
+    expect log_margin(chambers, F64(shelf)) > log_margin(chambers, F64(shelf + 10))
+  }
+}
+
+test "a life that no float can hold is refused" {
+  chambers = [scattered_chamber(70, 0.01), scattered_chamber(90, 0.06)]
+  expect predict(arrhenius.fit(chambers), -273, 50, 95) fails :unbounded_life
+
+  too_close = [scattered_chamber(80, 0.01), scattered_chamber(80.000001, 0.011)]
+  expect predict(arrhenius.fit(too_close), 20, 50, 95) fails :unbounded_life
+}
