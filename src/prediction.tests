@@ -1,3 +1,4 @@
+import random
 import ./helpers { chamber_of, exact_chamber, true_rate }
 import ./measurements { Chamber }
 
@@ -72,4 +73,49 @@ test "a life that no float can hold is refused" {
 
   too_close = [scattered_chamber(80, 0.01), scattered_chamber(80.000001, 0.011)]
   expect predict(arrhenius.fit(too_close), 20, 50, 95) fails :unbounded_life
+}
+
+// Simulated studies of a paper whose truth is known. `scatter` is that of a sample's logarithm, and
+// `chamber_scatter` is that of a chamber's log rate. Chambers run for `days`, or if that's none,
+// until they've lost 45%.
+table Study        | ovens: [F64]                   | samples: Int | days: F64? | scatter: F64 | chamber_scatter: F64 {
+  two_chambers     | [70.0, 90.0]                   | 6            | none       | 0.03         | 0.0
+  few_samples      | [70.0, 90.0]                   | 3            | none       | 0.03         | 0.0
+  three_chambers   | [70.0, 80.0, 90.0]             | 6            | none       | 0.03         | 0.0
+  uneven_three     | [70.0, 80.0, 90.0]             | 12           | none       | 0.01         | 0.1
+  uneven_five      | [50.0, 60.0, 70.0, 80.0, 90.0] | 6            | none       | 0.03         | 0.1
+  before_and_after | [60.0, 70.0, 80.0, 90.0]       | 2            | none       | 0.03         | 0.05
+  same_duration    | [60.0, 70.0, 80.0, 90.0]       | 8            | 40.0       | 0.02         | 0.05
+  one_barely_aged  | [50.0, 70.0, 80.0, 90.0]       | 6            | 30.0       | 0.03         | 0.0
+}
+
+fn simulated_chamber(study: Study, celsius: F64, edit rng: random.Rng) -> Chamber {
+  rate = true_rate(100, celsius) * (study.chamber_scatter * rng.normal()).exp()
+  last_day = study.days else (0.6 / true_rate(100, celsius))
+  readings = List.filled_by(study.samples, index => {
+    days = last_day * F64(index) / F64(study.samples - 1)
+    (days, 100.0 * (study.scatter * rng.normal() - rate * days).exp())
+  })
+
+  chamber_of("at {celsius}", celsius, readings)
+}
+
+// Chance moves the share of 2,000 studies by about 0.5%, so the test allows three times that. A
+// chamber that has barely aged often seems to gain, and then the study is refused.
+test "a 95% interval holds the true life in 95% of studies or more, but not in all" {
+  set_time_limit(120s)
+  study = each(Study.all)
+  true_years = F64(2).ln() / true_rate(100, 20) / 365.25
+
+  var rng = random.new(1), predicted = 0, held = 0
+  for _ in 0..2000 {
+    chambers = study.ovens.map(oven => simulated_chamber(study, oven, edit rng))
+    fit = arrhenius.fit(chambers) catch :no_decay(_) { continue }
+    years = predict(fit, 20, 50, 95).years
+    predicted += 1
+    if years.low <= true_years <= years.high { held += 1 }
+  }
+
+  expect predicted >= if study == :one_barely_aged { 1000 } else { 1980 }
+  expect 0.935 <= F64(held) / F64(predicted) < 1.0
 }
