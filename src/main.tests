@@ -90,3 +90,11 @@ test "a missing or impossible option exits with 2" with scenarios {
     expect outcome.exit_code == 2 and outcome.stdout == ""
   })
 }
+
+test "warnings come right under the lifetime" with scenarios {
+  with_tool(() => {
+    lines = run_on("A,70,0,100\nA,70,10,90\nA,70,20,82\nB,90,0,100\nB,90,5,70\n").stdout.lines()
+    expect lines[2]
+      == "Warning: two chambers always fit a line, so the intervals cover only the samples' scatter."
+  })
+}

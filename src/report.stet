@@ -1,19 +1,28 @@
 // Answers the conservator's question, in words and a table.
+import printf
 import unicode
 import ./arrhenius { Fit }
 import ./figures { Figures, show }
 import ./measurements { Celsius }
 import ./prediction { Interval, Loss }
 import ./student { Confidence }
+import ./warnings
 
 pub data Question { shelf: Celsius, loss: Loss, confidence: Confidence }
 
 pub fn answer(fit: Fit, question: Question) -> Text {
   predicted = prediction.predict(fit, question.shelf, question.loss, question.confidence)
+
+  // They go right under the lifetime, so that it's never passed on without them.
+  var warning_lines = ""
+  for warning in warnings.find(fit, predicted, question.shelf) {
+    warning_lines.add("Warning: {printf.replace_control_chars(warning.message())}.\n")
+  }
+
   """
     Shelf life at {question.shelf} °C, until {question.loss}% is lost:
       {with_interval(predicted.years, 3, "years", question.confidence)}
-
+    {warning_lines}
     Activation energy: {with_interval(predicted.energy, 4, "kJ/mol", question.confidence)}
     ln A: {with_interval(predicted.log_factor, 4, "for A per day", question.confidence)}
     Correlation of slope and intercept: {fit.line.correlation().to_fixed(5)}

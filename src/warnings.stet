@@ -1,0 +1,33 @@
+// Doubts that a conservator should hear, though they don't stop a prediction.
+import ./arrhenius { Fit }
+import ./measurements { Celsius }
+import ./prediction { Prediction }
+
+// Beyond this, the error of a rate's logarithm is no longer close to normal.
+const max_relative_error = 0.25
+
+pub type Warning = two_chambers | barely_aged(chamber: Text) | energy_may_be_zero | hot_shelf
+
+pub fn Warning.message(self) -> Text {
+  match self {
+    :two_chambers =>
+      "two chambers always fit a line, so the intervals cover only the samples' scatter"
+    :barely_aged(chamber) =>
+      "chamber {chamber} has aged little beyond the scatter, so the intervals are approximate"
+    :energy_may_be_zero =>
+      "the activation energy's interval reaches zero, so heat may have no effect"
+    :hot_shelf => "the shelf is hotter than every chamber: check that --shelf is in °C"
+  }
+}
+
+pub fn find(fit: Fit, predicted: Prediction, shelf: Celsius) -> List<Warning> {
+  var warnings = List<Warning>()
+  if fit.chamber_freedom == 0 { warnings.push(:two_chambers) }
+  for rate in fit.rates {
+    if rate.relative_error > max_relative_error { warnings.push(:barely_aged(rate.chamber)) }
+  }
+
+  if predicted.energy.low <= 0.0 { warnings.push(:energy_may_be_zero) }
+  if fit.rates.all(rate => rate.celsius < shelf) { warnings.push(:hot_shelf) }
+  warnings
+}
