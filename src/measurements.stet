@@ -1,7 +1,9 @@
 // Reads a CSV file of measurements, and groups them by chamber.
 import csv
 
-pub type Celsius = F64 where it > -273.15, "has to be above absolute zero, which is -273.15"
+pub type Celsius = F64
+  where it > -273.15 and it.is_finite(), "has to be above absolute zero, which is -273.15"
+
 pub type Days = F64 where it >= 0.0
 pub type Value = F64 where it > 0.0
 
