@@ -21,13 +21,16 @@ pub fn reciprocal_kelvin(celsius: Celsius) -> F64 { 1.0 / (celsius + 273.15) }
 // The activation energy, in kJ/mol.
 pub fn energy_of(line: Line) -> F64 { -line.slope * gas_constant }
 
+spec fn is_single_temperature(chambers: [Chamber]) -> Bool {
+  chambers.size > 0 and every chamber in chambers { chamber.celsius == chambers[0].celsius }
+}
+
 pub fn fit(chambers: [Chamber]) -> Fit {
-  claim if chambers.size > 0
-      and (every chamber in chambers { chamber.celsius == chambers[0].celsius }) {
-    fails Refusal.single_temperature
+  claim if succeeds {
+    any chamber in chambers { chamber.celsius != chambers[0].celsius }
   }
 
-  claim if chambers.size == 0 { fails }
+  claim (fails Refusal.single_temperature) == is_single_temperature(chambers)
 
   first = chambers.first() else fail Refusal.no_measurements
   if chambers.all(chamber => chamber.celsius == first.celsius) { fail Refusal.single_temperature }

@@ -46,5 +46,14 @@ pub fn Line.variance_at(self, x: F64) -> F64 {
   @center_variance + distance * distance * @slope_variance
 }
 
+// Going farther from the points never makes the line look surer, even after rounding.
+// The prover needs upper bounds, and these are far above what real measurements give.
+pub proof fn farther_is_never_surer(line: Line, near: F64, far: F64) {
+  require 0.0 <= line.center_x <= near <= far <= 1e20
+  require 0.0 <= line.center_variance <= 1e20, 0.0 <= line.slope_variance <= 1e20
+
+  claim line.variance_at(near) <= line.variance_at(far)
+}
+
 // The correlation between the errors of the slope and of the intercept at x = 0.
 pub fn Line.correlation(self) -> F64 { -@center_x * (@slope_variance / @variance_at(0.0)).sqrt() }
