@@ -1,0 +1,40 @@
+#!/bin/sh
+# Runs the built program, $PROGRAM, on a million measurements, and on a great many chambers.
+set -eu
+
+# Writes CHAMBERS chambers of SAMPLES samples each, from a paper whose activation energy is
+# 100 kJ/mol and whose half-life at 20 °C is 500 years. Chambers and samples both have scatter.
+study() {
+  awk -v chambers="$1" -v samples="$2" 'BEGIN {
+    print "chamber,celsius,days,value"
+    for (c = 0; c < chambers; c++) {
+      celsius = 60 + 10 * (c % 4)
+      rate = log(2) / (500 * 365.25) * exp(100000 / 8.314462618 * (1 / 293.15 - 1 / (celsius + 273.15)))
+      bias = int(c / 4) % 2 ? 1.02 : 1 / 1.02
+      for (s = 0; s < samples; s++) {
+        decayed = 0.6 * s / (samples - 1)
+        printf "c%d,%d,%.6f,%.6f\n", c, celsius, decayed / rate, 100 * exp(-decayed * bias) * (s % 2 ? 1.001 : 1)
+      }
+    }
+  }'
+}
+
+expect_text() {
+  grep -qF -- "$2" "$1" || { echo "expected '$2' in $1, but got: $(head "$1")"; exit 1; }
+}
+
+study 8 125001 > long.csv
+"$PROGRAM" long.csv --shelf 20 --loss 50 > out
+expect_text out '  500 years'
+expect_text out 'Activation energy: 100 kJ/mol'
+
+study 100000 3 | "$PROGRAM" - --shelf 20 --loss 50 > out
+expect_text out '  500 years'
+expect_text out 'Activation energy: 100 kJ/mol'
+
+# Fifty thousand chambers are still one temperature.
+code=0
+study 200000 3 | grep -E '^chamber|^c[0-9]+,80,' | "$PROGRAM" - --shelf 20 --loss 50 > out 2> err || code=$?
+test "$code" = 1
+test ! -s out
+expect_text err 'single temperature'
