@@ -16,3 +16,17 @@
 4. If my paper follows the Arrhenius law, I get its true activation energy and lifetime.
 5. None of my measurements is skipped or misread silently. A bad one is refused, with its line.
 6. I never see an infinity, a NaN or a backward interval in place of an answer.
+
+## Other rules that a user would notice
+- An activation energy counts as zero if the fitted rate changes by no more than one part in a
+  billion from the coolest chamber to the hottest. The same goes for a chamber's decay over its run.
+- Two chambers with two measurements each are refused, since nothing shows their uncertainty.
+- With two measurements in every chamber, the rates' standard errors are shown as "unknown".
+- A life whose interval doesn't fit in a 64-bit float is refused.
+- A warning follows the lifetime if there are only two chambers, a rate's standard error is over 25%,
+  the activation energy's interval reaches zero, or the shelf is hotter than every chamber.
+- Where a rate is above a first fit of the line, its error is taken relative to the line's rate, so
+  that a barely aged chamber can't gain weight by luck.
+- `--confidence` is from 50 to below 100, and `--loss` is above 0 and below 100. A year is 365.25 days.
+- The file is UTF-8, with commas and decimal points. Columns may be in any order and any case. Other
+  columns, empty rows and spaces around a cell are ignored. Chambers' names are case-sensitive.
