@@ -98,3 +98,89 @@ test "warnings come right under the lifetime" with scenarios {
       == "Warning: two chambers always fit a line, so the intervals cover only the samples' scatter."
   })
 }
+
+// A paper whose true life is 202 years. The room's controls only wobble, and so does `brief`.
+const room = "room,23,0,61.0\nroom,23,15,59.2\nroom,23,30,60.8\nroom,23,45,59.1\nroom,23,60,59.6\n"
+const cool = "cool,60,0,60.9\ncool,60,15,58.6\ncool,60,30,58.9\ncool,60,45,56.2\ncool,60,60,56.4\n"
+const brief = "brief,80,0,60.2\nbrief,80,1,60.6\nbrief,80,2,59.3\n"
+const mid = "mid,80,0,60.3\nmid,80,15,51.0\nmid,80,30,44.9\nmid,80,45,38.1\nmid,80,60,32.7\n"
+const oven = "oven,90,0,60.4\noven,90,15,40.2\noven,90,30,28.3\noven,90,45,18.8\noven,90,60,13.1\n"
+
+const oven2 =
+  "oven2,90,0,59.5\noven2,90,15,41.6\noven2,90,30,27.6\noven2,90,45,19.4\noven2,90,60,12.8\n"
+
+fn refused_as_scatter() -> CommandResult {
+  refused(
+    "decay is clear of the scatter at fewer than two temperatures: "
+      + "age the samples longer, or add a chamber"
+  )
+}
+
+test "controls that only wobble aren't a second temperature" with scenarios {
+  rows = each(room + oven, room + oven + oven2)
+  with_tool(() => { expect run_on(rows) == refused_as_scatter() })
+}
+
+test "decay has to be clear at the confidence that's asked for" with scenarios {
+  expected = """
+    Shelf life at 20 °C, until 50% is lost:
+      198 years (95% interval: 39.2 to 994)
+    Warning: two chambers always fit a line, so the intervals cover only the samples' scatter.
+
+    Activation energy: 99.67 kJ/mol (95% interval: 79.21 to 120.2)
+    ln A: 29.34 for A per day (95% interval: 22.56 to 36.12)
+    Correlation of slope and intercept: -0.99999
+
+    Chamber  °C  Samples  Rate per day  Std. error
+    cool     60        5        0.0013       24.9%
+    oven     90        5        0.0254        1.3%
+
+    """
+  with_tool(() => {
+    expect run_on(cool + oven) == CommandResult { stdout: expected }
+    expect run_command("- --shelf 20 --loss 50 --confidence 99.9", input: header + cool + oven)
+      == refused_as_scatter()
+  })
+}
+
+test "an unclear chamber stays in the fit if two temperatures are clear" with scenarios {
+  expected = """
+    Shelf life at 20 °C, until 50% is lost:
+      180 years (95% interval: 93.2 to 347)
+    Warning: chamber room has aged little beyond the scatter, so the intervals are approximate.
+
+    Activation energy: 98.48 kJ/mol (95% interval: 90.04 to 107)
+    ln A: 28.94 for A per day (95% interval: 26.14 to 31.75)
+    Correlation of slope and intercept: -0.99995
+
+    Chamber  °C  Samples  Rate per day  Std. error
+    room     23        5      0.000321       91.7%
+    mid      80        5        0.0101        2.9%
+    oven     90        5        0.0254        1.2%
+
+    """
+  with_tool(() => {
+    expect run_on(room + mid + oven) == CommandResult { stdout: expected }
+  })
+}
+
+test "one clear chamber is enough for its temperature" with scenarios {
+  expected = """
+    Shelf life at 20 °C, until 50% is lost:
+      180 years (95% interval: 85.9 to 379)
+    Warning: chamber brief has aged little beyond the scatter, so the intervals are approximate.
+
+    Activation energy: 98.5 kJ/mol (95% interval: 88.98 to 108.1)
+    ln A: 28.95 for A per day (95% interval: 25.78 to 32.12)
+    Correlation of slope and intercept: -0.99995
+
+    Chamber  °C  Samples  Rate per day  Std. error
+    brief    80        3       0.00753      124.1%
+    mid      80        5        0.0101        2.8%
+    oven     90        5        0.0254        1.1%
+
+    """
+  with_tool(() => {
+    expect run_on(brief + mid + oven) == CommandResult { stdout: expected }
+  })
+}
