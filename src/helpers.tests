@@ -1,3 +1,4 @@
+import random
 import ./measurements { Chamber, Sample }
 
 // Each reading is (days, value).
@@ -13,5 +14,15 @@ pub fn true_rate(energy: F64, celsius: F64) -> F64 {
 // Four samples with no scatter, over the time that it takes to lose 45%.
 pub fn exact_chamber(celsius: F64, rate: F64, start: F64 = 100.0) -> Chamber {
   readings = [0.0, 0.2, 0.4, 0.6].map(decayed => (decayed / rate, start * (-decayed).exp()))
+  chamber_of("at {celsius}", celsius, readings)
+}
+
+// Evenly spaced samples with 3% scatter, of a paper whose activation energy is 100 kJ/mol.
+pub fn noisy_chamber(celsius: F64, samples: Size, last_day: F64, edit rng: random.Rng) -> Chamber {
+  readings = List.filled_by(samples, index => {
+    days = last_day * F64(index) / F64(samples - 1)
+    (days, 100.0 * (0.03 * rng.normal() - true_rate(100, celsius) * days).exp())
+  })
+
   chamber_of("at {celsius}", celsius, readings)
 }

@@ -27,6 +27,12 @@ Options is cli.Cli {
 fn run(options: Options) {
   // Nothing is printed unless the fit was accepted.
   claim before io.write_stdout(_) { arrhenius.fit returned _ }
+
+  // Nor unless its decay is clear of the scatter, at the confidence that was asked for.
+  claim before io.write_stdout(_) {
+    every arrhenius.fit returned fit { not prediction.may_be_scatter(fit, options.confidence) }
+  }
+
   claim never uses Stdout except [io.write_stdout]
 
   chambers = measurements.read(io.reader_or_stdin(options.file.path()).read_all())

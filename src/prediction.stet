@@ -25,7 +25,23 @@ fn is_sound(interval: Interval) -> Bool {
     and interval.low <= interval.estimate <= interval.high
 }
 
+// True if the samples show their scatter, and no two chambers at different temperatures both have a
+// rate of more than t standard errors.
+pub spec fn may_be_scatter(fit: Fit, confidence: Confidence) -> Bool {
+  if fit.sample_freedom <= 0 { return false }
+  t = student.critical_value(confidence, fit.sample_freedom)
+  every one in fit.rates {
+    every other in fit.rates {
+      if t * one.relative_error < 1.0 and t * other.relative_error < 1.0 {
+        one.celsius == other.celsius
+      }
+    }
+  }
+}
+
 pub fn predict(fit: Fit, shelf: Celsius, loss: Loss, confidence: Confidence) -> Prediction {
+  claim (fails Refusal.unclear_decay) == may_be_scatter(fit, confidence)
+
   line = fit.line
   multiplier = coverage_factor(fit, confidence)
 

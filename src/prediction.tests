@@ -1,5 +1,5 @@
 import random
-import ./helpers { chamber_of, exact_chamber, true_rate }
+import ./helpers { chamber_of, exact_chamber, noisy_chamber, true_rate }
 import ./measurements { Chamber }
 
 type Energy = Int where 1 <= it <= 200
@@ -98,6 +98,19 @@ fn simulated_chamber(study: Study, celsius: F64, edit rng: random.Rng) -> Chambe
   })
 
   chamber_of("at {celsius}", celsius, readings)
+}
+
+// Controls that only wobble are taken for decay in 2.5% of studies, which no rule can help.
+test "one oven with room controls seldom gets a life, since it would be wrong" {
+  set_time_limit(120s)
+  var rng = random.new(1), predicted = 0
+  for _ in 0..2000 {
+    chambers = [23.0, 90.0].map(oven => noisy_chamber(oven, 5, 60, edit rng))
+    _ = predict(arrhenius.fit(chambers), 20, 50, 95) catch Refusal(_) { continue }
+    predicted += 1
+  }
+
+  expect predicted <= 80
 }
 
 // Chance moves the share of 2,000 studies by about 0.5%, so the test allows three times that. A

@@ -7,6 +7,7 @@ pub type Refusal =
   | no_decay(chamber: Text)
   | nothing_to_spare
   | energy_not_positive
+  | unclear_decay
   | unbounded_life
   | out_of_range
 
@@ -22,6 +23,8 @@ pub fn Refusal.message(self) -> Text {
       "two chambers with two measurements each can't show their own uncertainty: add one more"
     :energy_not_positive =>
       "the fitted activation energy is zero or negative, so heat doesn't speed this aging"
+    :unclear_decay => "decay is clear of the scatter at fewer than two temperatures: "
+      + "age the samples longer, or add a chamber"
     :unbounded_life =>
       "the shelf life's interval is beyond the range of numbers: the data can't reach that far"
     :out_of_range => "the numbers are too large or too small to work with"
