@@ -16,10 +16,14 @@
 4. If my paper follows the Arrhenius law, I get its true activation energy and lifetime.
 5. None of my measurements is skipped or misread silently. A bad one is refused, with its line.
 6. I never see an infinity, a NaN or a backward interval in place of an answer.
+7. Where my measurements show their scatter, I get no lifetime unless decay is clear of it at two
+   different temperatures. If it is, unclear chambers stay in the fit and cause no refusal as scatter.
 
 ## Other rules that a user would notice
 - An activation energy counts as zero if the fitted rate changes by no more than one part in a
   billion from the coolest chamber to the hottest. The same goes for a chamber's decay over its run.
+- The samples' scatter is taken as at least one part in a billion, in judging clear decay too.
+- Decay that isn't clear is the reason given only if the fit itself wasn't refused.
 - Two chambers with two measurements each are refused, since nothing shows their uncertainty.
 - With two measurements in every chamber, the rates' standard errors are shown as "unknown".
 - A life whose interval doesn't fit in a 64-bit float is refused.

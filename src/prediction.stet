@@ -1,5 +1,6 @@
 // Turns a fit into intervals: for a shelf life, and for the law's own two constants.
 import ./arrhenius { Fit }
+import ./decay { Rate }
 import ./measurements { Celsius }
 import ./refusal { Refusal }
 import ./student { Confidence }
@@ -42,8 +43,14 @@ pub spec fn may_be_scatter(fit: Fit, confidence: Confidence) -> Bool {
 pub fn predict(fit: Fit, shelf: Celsius, loss: Loss, confidence: Confidence) -> Prediction {
   claim (fails Refusal.unclear_decay) == may_be_scatter(fit, confidence)
 
+  var by_samples = 0.0
+  if fit.sample_freedom > 0 {
+    by_samples = student.critical_value(confidence, fit.sample_freedom)
+    if not is_clear_at_two_temperatures(fit.rates, by_samples) { fail Refusal.unclear_decay }
+  }
+
   line = fit.line
-  multiplier = coverage_factor(fit, confidence)
+  multiplier = coverage_factor(fit, confidence, by_samples)
 
   // The loss is reached when rate × days is this.
   decayed = -(-loss / 100.0).log1p()
@@ -69,21 +76,21 @@ pub fn predict(fit: Fit, shelf: Celsius, loss: Loss, confidence: Confidence) -> 
   Prediction { years, energy, log_factor }
 }
 
+// A chamber's decay is clear if its rate is more than `t` times its standard error.
+fn is_clear_at_two_temperatures(rates: [Rate], t: F64) -> Bool {
+  clear = rates.filter(rate => t * rate.relative_error < 1.0)
+  clear.any(rate => rate.celsius != clear[0].celsius)
+}
+
 fn around(estimate: F64, margin: F64) -> Interval {
   Interval { low: estimate - margin, estimate, high: estimate + margin }
 }
 
 // How many of the line's standard errors go on each side of an estimate. The samples' scatter gives
-// one answer, and the chambers' scatter around the line gives another (Hartung and Knapp's). Taking
-// the larger means that neither many samples nor a few chambers that line up by luck can hide the
-// other kind of doubt.
-fn coverage_factor(fit: Fit, confidence: Confidence) -> F64 {
-  by_samples = if fit.sample_freedom == 0 {
-    0.0
-  } else {
-    student.critical_value(confidence, fit.sample_freedom)
-  }
-
+// one answer, `by_samples`, and the chambers' scatter around the line gives another (Hartung and
+// Knapp's). Taking the larger means that neither many samples nor a few chambers that line up by
+// luck can hide the other kind of doubt.
+fn coverage_factor(fit: Fit, confidence: Confidence, by_samples: F64) -> F64 {
   by_chambers = if fit.chamber_freedom == 0 {
     0.0
   } else {
