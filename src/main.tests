@@ -184,3 +184,34 @@ test "one clear chamber is enough for its temperature" with scenarios {
     expect run_on(brief + mid + oven) == CommandResult { stdout: expected }
   })
 }
+
+const before_and_after = "A,50,0,61.0\nA,50,90,54.9\nB,60,0,60.2\nB,60,90,52.6\nC,70,0,59.6\n"
+  + "C,70,90,43.5\nD,80,0,60.5\nD,80,90,24.2\nE,90,0,59.8\nE,90,90,6.1\n"
+
+test "before-and-after readings get a warning, ahead of any other" with scenarios {
+  warning = "Warning: with two measurements in each chamber, scatter can pass for decay, "
+    + "so the intervals are approximate.\n"
+  rest = """
+
+    Activation energy: 78.21 kJ/mol (95% interval: 46.61 to 109.8)
+    ln A: 22.02 for A per day (95% interval: 10.92 to 33.13)
+    Correlation of slope and intercept: -0.99915
+
+    Chamber  °C  Samples  Rate per day  Std. error
+    A        50        2       0.00117     unknown
+    B        60        2        0.0015     unknown
+    C        70        2        0.0035     unknown
+    D        80        2        0.0102     unknown
+    E        90        2        0.0254     unknown
+
+    """
+  at_20 = "Shelf life at 20 °C, until 50% is lost:\n  44.5 years (95% interval: 6.49 to 306)\n"
+  at_95 =
+    "Shelf life at 95 °C, until 50% is lost:\n  0.0645 years (95% interval: 0.0263 to 0.159)\n"
+  hot_shelf = "Warning: the shelf is hotter than every chamber: check that --shelf is in °C.\n"
+  with_tool(() => {
+    expect run_on(before_and_after) == CommandResult { stdout: at_20 + warning + rest }
+    expect run_command("- --shelf 95 --loss 50", input: header + before_and_after)
+      == CommandResult { stdout: at_95 + warning + hot_shelf + rest }
+  })
+}
