@@ -32,6 +32,12 @@ pub fn fit(chambers: [Chamber]) -> Fit {
 
   claim (fails Refusal.single_temperature) == is_single_temperature(chambers)
 
+  // The samples show their scatter unless every chamber has exactly two.
+  claim if succeeds {
+    result.sample_freedom >= 0
+      and (result.sample_freedom == 0) == every chamber in chambers { chamber.samples.size == 2 }
+  }
+
   first = chambers.first() else fail Refusal.no_measurements
   if chambers.all(chamber => chamber.celsius == first.celsius) { fail Refusal.single_temperature }
 

@@ -23,7 +23,13 @@ pub data Decay { rates: List<Rate>, freedom: Int }
 // Each chamber has its own starting value. They share one estimate of the samples' scatter, so that
 // a chamber whose few samples line up by luck doesn't outweigh the others.
 pub fn measure(chambers: [Chamber]) -> Decay {
+  claim if succeeds {
+    result.freedom >= 0
+      and (result.freedom == 0) == every chamber in chambers { chamber.samples.size == 2 }
+  }
+
   lines = chambers.map(chamber => falling_line(chamber))
+  prove every chamber in chambers { chamber.samples.size >= 2 }
   freedom = chambers.sum(chamber => chamber.samples.size - 2)
   misfit = math.sum_of(lines, line => line.misfit)
 
@@ -51,6 +57,8 @@ pub fn is_falling(line: Line) -> Bool { line.slope < 0.0 and -line.slope * line.
 
 // The logarithm of the chamber's values, against days.
 fn falling_line(chamber: Chamber) -> Line {
+  claim if succeeds { chamber.samples.size >= 2 }
+
   samples = chamber.samples
   if samples.all(sample => sample.days == samples[0].days) {
     fail Refusal.single_time(chamber.name)

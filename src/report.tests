@@ -111,3 +111,17 @@ test "where scatter shows, a life takes clear decay at two temperatures, and no 
     }
   }
 }
+
+test "a life is followed by a warning just when no chamber can show its scatter" (seed: u64) {
+  var rng = random.new(seed)
+  for most_samples in [2, 3] {
+    chambers = drawn_study(most_samples, edit rng)
+    question = Question { shelf: F64(rng.below(120)), loss: 50, confidence: 95 }
+    text = answer(arrhenius.fit(chambers), question) catch Refusal(_) { continue }
+    if chambers.all(chamber => chamber.samples.size == 2) {
+      expect text.lines()[2].starts_with("Warning: with two measurements in each chamber")
+    } else {
+      expect not text.contains("two measurements")
+    }
+  }
+}

@@ -6,10 +6,17 @@ import ./prediction { Prediction }
 // Beyond this, the error of a rate's logarithm is no longer close to normal.
 const max_relative_error = 0.25
 
-pub type Warning = two_chambers | barely_aged(chamber: Text) | energy_may_be_zero | hot_shelf
+pub type Warning =
+  | scatter_unseen
+  | two_chambers
+  | barely_aged(chamber: Text)
+  | energy_may_be_zero
+  | hot_shelf
 
 pub fn Warning.message(self) -> Text {
   match self {
+    :scatter_unseen => "with two measurements in each chamber, scatter can pass for decay, "
+      + "so the intervals are approximate"
     :two_chambers =>
       "two chambers always fit a line, so the intervals cover only the samples' scatter"
     :barely_aged(chamber) =>
@@ -21,6 +28,13 @@ pub fn Warning.message(self) -> Text {
 }
 
 pub fn find(fit: Fit, predicted: Prediction, shelf: Celsius) -> List<Warning> {
+  // If the samples can't show their scatter, that's said first. If they can, it isn't said.
+  claim if fit.sample_freedom == 0 {
+    result.size > 0 and result[0] == :scatter_unseen
+  } else {
+    not result.has(:scatter_unseen)
+  }
+
   var warnings = List<Warning>()
   if fit.chamber_freedom == 0 { warnings.push(:two_chambers) }
   for rate in fit.rates {
