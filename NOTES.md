@@ -18,6 +18,8 @@
 6. I never see an infinity, a NaN or a backward interval in place of an answer.
 7. Where my measurements show their scatter, I get no lifetime unless decay is clear of it at two
    different temperatures. If it is, unclear chambers stay in the fit and cause no refusal as scatter.
+8. Where they can't show it, with two measurements in every chamber, I'm told so right under the
+   lifetime, before any other warning.
 
 ## Other rules that a user would notice
 - An activation energy counts as zero if the fitted rate changes by no more than one part in a

@@ -36,6 +36,7 @@ pub fn find(fit: Fit, predicted: Prediction, shelf: Celsius) -> List<Warning> {
   }
 
   var warnings = List<Warning>()
+  if fit.sample_freedom == 0 { warnings.push(:scatter_unseen) }
   if fit.chamber_freedom == 0 { warnings.push(:two_chambers) }
   for rate in fit.rates {
     if rate.relative_error > max_relative_error { warnings.push(:barely_aged(rate.chamber)) }
