@@ -1,27 +1,27 @@
 # Notes
 
 ## Open questions about the spec
-- **What if one chamber shows no decay?** Its rate has no logarithm. The whole file is refused and
-  the chamber is named, since dropping it silently would hide evidence from the conservator.
-- **What if the activation energy is positive, but its interval reaches zero?** The spec refuses
-  only an energy that is zero or negative, so the prediction is made, with a warning.
-- **How close is "a single temperature"?** Only equal temperatures count as one. Chambers at 80 and
-  80.1 °C are fitted, and the interval is as wide as such data deserves.
+None.
 
 ## Rules that must always hold
 1. I get no lifetime from data at a single temperature, however many chambers supplied it.
 2. I get no lifetime from a fit whose activation energy is zero or negative.
 3. A distant extrapolation never looks surer than it is: the interval carries the uncertainty of
-   the slope, of the intercept and their correlation, and holds the truth as often as it says.
+   the slope, of the intercept and their correlation, and holds the truth as often as it says,
+   with three exceptions. It can miss more often with only two chambers, with a chamber that has
+   barely aged, and with two measurements in each chamber.
 4. If my paper follows the Arrhenius law, I get its true activation energy and lifetime.
 5. None of my measurements is skipped or misread silently. A bad one is refused, with its line.
 6. I never see an infinity, a NaN or a backward interval in place of an answer.
 7. Where my measurements show their scatter, I get no lifetime unless decay is clear of it at two
-   different temperatures. If it is, unclear chambers stay in the fit and cause no refusal as scatter.
+   different temperatures. If it is, I'm not refused as scatter, and every chamber stays in the fit.
 8. Where they can't show it, with two measurements in every chamber, I'm told so right under the
    lifetime, before any other warning.
 
 ## Other rules that a user would notice
+- A chamber that shows no decay refuses the whole file, and is named. It's never dropped silently.
+- A positive activation energy whose interval reaches zero gets a prediction, with a warning.
+- Only equal temperatures count as one. Chambers at 80 and 80.1 °C are at two.
 - An activation energy counts as zero if the fitted rate changes by no more than one part in a
   billion from the coolest chamber to the hottest. The same goes for a chamber's decay over its run.
 - The samples' scatter is taken as at least one part in a billion, in judging clear decay too.
