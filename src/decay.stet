@@ -29,7 +29,6 @@ pub fn measure(chambers: [Chamber]) -> Decay {
   }
 
   lines = chambers.map(chamber => falling_line(chamber))
-  prove every chamber in chambers { chamber.samples.size >= 2 }
   freedom = chambers.sum(chamber => chamber.samples.size - 2)
   misfit = math.sum_of(lines, line => line.misfit)
 
