@@ -25,7 +25,8 @@ None.
 - An activation energy counts as zero if the fitted rate changes by no more than one part in a
   billion from the coolest chamber to the hottest. The same goes for a chamber's decay over its run.
 - The samples' scatter is taken as at least one part in a billion, in judging clear decay too.
-- Decay that isn't clear is the reason given only if the fit itself wasn't refused.
+- If decay isn't clear, and a chamber shows no decay or the energy isn't positive, the refusal gives
+  that other reason.
 - Two chambers with two measurements each are refused, since nothing shows their uncertainty.
 - With two measurements in every chamber, the rates' standard errors are shown as "unknown".
 - A life whose interval doesn't fit in a 64-bit float is refused.
