@@ -15,6 +15,8 @@ pub type Fit {
   pub readonly chamber_freedom: Int,  // and for the chambers' scatter around the line
 }
   claim @line.slope < 0.0 and energy_of(@line) > 0.0
+  claim @rates.size >= 2 and @chamber_freedom == @rates.size - 2
+  claim @sample_freedom >= 0 and @sample_freedom + @chamber_freedom > 0
 
 pub fn reciprocal_kelvin(celsius: Celsius) -> F64 { 1.0 / (celsius + 273.15) }
 
@@ -36,6 +38,12 @@ pub fn fit(chambers: [Chamber]) -> Fit {
   claim if succeeds {
     result.sample_freedom >= 0
       and (result.sample_freedom == 0) == every chamber in chambers { chamber.samples.size == 2 }
+  }
+
+  // No chamber is dropped, and every sample is counted.
+  claim if succeeds {
+    decay.are_rates_of(result.rates, chambers)
+      and result.sample_freedom == chambers.sum(chamber => chamber.samples.size - 2)
   }
 
   first = chambers.first() else fail Refusal.no_measurements

@@ -20,12 +20,26 @@ pub data Rate {
 // nothing shows the samples' scatter, and each `relative_error` is only that of rounding.
 pub data Decay { rates: List<Rate>, freedom: Int }
 
+// True if there's one rate for each chamber, in order, with its name, temperature and sample count.
+pub spec fn are_rates_of(rates: [Rate], chambers: [Chamber]) -> Bool {
+  rates.size == chambers.size and every index, rate in rates {
+    rate.chamber == chambers[index].name
+      and rate.celsius == chambers[index].celsius
+      and rate.sample_count == chambers[index].samples.size
+  }
+}
+
 // Each chamber has its own starting value. They share one estimate of the samples' scatter, so that
 // a chamber whose few samples line up by luck doesn't outweigh the others.
 pub fn measure(chambers: [Chamber]) -> Decay {
   claim if succeeds {
     result.freedom >= 0
       and (result.freedom == 0) == every chamber in chambers { chamber.samples.size == 2 }
+  }
+
+  claim if succeeds { are_rates_of(result.rates, chambers) }
+  claim if succeeds {
+    result.freedom == chambers.sum(chamber => chamber.samples.size - 2)
   }
 
   lines = chambers.map(chamber => falling_line(chamber))
