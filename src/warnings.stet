@@ -35,6 +35,17 @@ pub fn find(fit: Fit, predicted: Prediction, shelf: Celsius) -> List<Warning> {
     not result.has(:scatter_unseen)
   }
 
+  // Each of the others is given just when NOTES.md says. The limit is written out, so that a slip
+  // in the constant would show.
+  claim result.has(:two_chambers) == (fit.rates.size == 2)
+  claim every name: Text {
+    result.has(:barely_aged(name))
+      == any rate in fit.rates { rate.chamber == name and rate.relative_error > 0.25 }
+  }
+
+  claim result.has(:energy_may_be_zero) == not (predicted.energy.low > 0.0)
+  claim result.has(:hot_shelf) == every rate in fit.rates { shelf > rate.celsius }
+
   var warnings = List<Warning>()
   if fit.sample_freedom == 0 { warnings.push(:scatter_unseen) }
   if fit.chamber_freedom == 0 { warnings.push(:two_chambers) }

@@ -23,3 +23,59 @@ test "an energy that may be zero" {
   chambers = [exact_chamber(70, 0.01), exact_chamber(80, 0.013), exact_chamber(90, 0.012)]
   expect warnings_for(chambers) == [:energy_may_be_zero]
 }
+
+// Its logarithms drop by `drop`, and miss their line by 0.01, -0.02 and 0.01.
+fn scattered_chamber(name: Str, celsius: F64, drop: F64) -> Chamber {
+  steps: List<(F64, F64)> = [(0, 0.01), (0.5, -0.02), (1, 0.01)]
+  readings = steps.map(((share, error)) => {
+    (share * drop / true_rate(100, celsius), (error - share * drop).exp())
+  })
+
+  chamber_of(name, celsius, readings)
+}
+
+// A sample's variance is 0.0006, so the standard error of each chamber's drop is sqrt(0.0012).
+fn chamber_with_error(name: Str, celsius: F64, relative_error: F64) -> Chamber {
+  scattered_chamber(name, celsius, F64(0.0012).sqrt() / relative_error)
+}
+
+test "a standard error just over 25% gets a warning, and one just under doesn't" {
+  aged = [80.0, 90.0].map(oven => scattered_chamber("aged", oven, 1))
+  expect warnings_for(aged + [chamber_with_error("cool", 60, 0.2499999)]) == []
+  expect warnings_for(aged + [chamber_with_error("cool", 60, 0.2500001)]) == [:barely_aged("cool")]
+}
+
+test "every chamber that has barely aged is named, however hot it is" {
+  chambers = [
+    chamber_with_error("hottest", 95, 0.3),
+    chamber_with_error("hot", 90, 0.02),
+    chamber_with_error("warm", 70, 0.02),
+    chamber_with_error("coolest", 50, 3),
+  ]
+  expect warnings_for(chambers) == [:barely_aged("hottest"), :barely_aged("coolest")]
+}
+
+test "a shelf is hot only above the hottest chamber, wherever that's listed" {
+  ovens = each([90.0, 70.0, 80.0], [70.0, 90.0, 80.0], [70.0, 80.0, 90.0])
+  chambers = ovens.map(oven => exact_chamber(oven, true_rate(100, oven)))
+  expect warnings_for(chambers, shelf: each(-18.0, 75.0, 85.0, 90.0)) == []
+  expect warnings_for(chambers, shelf: 90.00000000000001) == [:hot_shelf]
+}
+
+test "it's two chambers that get a warning, and not two temperatures" {
+  chambers = [70.0, 90.0, 90.0].map(oven => exact_chamber(oven, true_rate(100, oven)))
+  expect warnings_for(chambers) == []
+  expect warnings_for(chambers[..2]) == [:two_chambers]
+}
+
+// The two chambers at 80 °C differ by 0.2 in logarithm. So the rise from there to 90 °C has a
+// variance of 0.01 + 0.02, on one degree of freedom, and its 95% margin is 2.2008.
+test "the energy may be zero just when the rise in rate is inside its margin" {
+  (rise, expected): (F64, List<Warning>) = each((2.2007, [:energy_may_be_zero]), (2.2009, []))
+  chambers = [
+    exact_chamber(80, 0.01 * F64(0.1).exp()),
+    exact_chamber(80, 0.01 * F64(-0.1).exp()),
+    exact_chamber(90, 0.01 * rise.exp()),
+  ]
+  expect warnings_for(chambers) == expected
+}
