@@ -40,8 +40,60 @@ pub spec fn may_be_scatter(fit: Fit, confidence: Confidence) -> Bool {
   }
 }
 
+// The standard errors on each side of an estimate that the samples' scatter calls for.
+spec fn factor_by_samples(fit: Fit, confidence: Confidence) -> F64 {
+  if fit.sample_freedom < 1 { return 0.0 }
+  student.critical_value(confidence, fit.sample_freedom)
+}
+
+// And those that the chambers' scatter around the line calls for.
+spec fn factor_by_chambers(fit: Fit, confidence: Confidence) -> F64 {
+  if fit.chamber_freedom < 1 { return 0.0 }
+  student.critical_value(confidence, fit.chamber_freedom)
+    * (fit.line.misfit / F64(fit.chamber_freedom)).sqrt()
+}
+
+spec fn wider_factor(fit: Fit, confidence: Confidence) -> F64 {
+  max(factor_by_samples(fit, confidence), factor_by_chambers(fit, confidence))
+}
+
+// The logarithm of the years that it takes to lose `loss` percent, at the line's rate for the
+// shelf.
+spec fn log_life(fit: Fit, shelf: Celsius, loss: Loss) -> F64 {
+  (-(-loss / 100.0).log1p() / 365.25).ln() - fit.line.height_at(1.0 / (shelf + 273.15))
+}
+
+// How far the life's interval reaches to each side of that logarithm.
+spec fn log_life_margin(fit: Fit, shelf: Celsius, confidence: Confidence) -> F64 {
+  wider_factor(fit, confidence) * fit.line.variance_at(1.0 / (shelf + 273.15)).sqrt()
+}
+
+spec fn reaches(interval: Interval, estimate: F64, margin: F64) -> Bool {
+  interval.estimate == estimate
+    and interval.low == estimate - margin
+    and interval.high == estimate + margin
+}
+
 pub fn predict(fit: Fit, shelf: Celsius, loss: Loss, confidence: Confidence) -> Prediction {
   claim (fails Refusal.unclear_decay) == may_be_scatter(fit, confidence)
+
+  // The life is the one for this shelf and loss. Its interval comes from the line's variance at the
+  // shelf, by the wider of the two factors.
+  claim if succeeds {
+    center = log_life(fit, shelf, loss)
+    margin = log_life_margin(fit, shelf, confidence)
+    result.years.estimate == center.exp()
+      and result.years.low == (center - margin).exp()
+      and result.years.high == (center + margin).exp()
+  }
+
+  // The energy comes from the slope and ln A from the intercept, by the same factor.
+  claim if succeeds {
+    factor = wider_factor(fit, confidence)
+    energy_error = 0.008314462618 * fit.line.slope_variance.sqrt()
+    reaches(result.energy, -fit.line.slope * 0.008314462618, factor * energy_error)
+      and reaches(result.log_factor, fit.line.height_at(0), factor * fit.line.variance_at(0).sqrt())
+  }
 
   var by_samples = 0.0
   if fit.sample_freedom > 0 {
