@@ -1,4 +1,6 @@
 // Turns a fit into intervals: for a shelf life, and for the law's own two constants.
+part margins
+
 import ./arrhenius { Fit }
 import ./decay { Rate }
 import ./measurements { Celsius }

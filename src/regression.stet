@@ -57,3 +57,44 @@ pub proof fn farther_is_never_surer(line: Line, near: F64, far: F64) {
 
 // The correlation between the errors of the slope and of the intercept at x = 0.
 pub fn Line.correlation(self) -> F64 { -@center_x * (@slope_variance / @variance_at(0.0)).sqrt() }
+
+// That correlation, and the two variances, are the ones in `variance_at`: it's the textbook's
+// var(a) + 2 x cov(a, b) + x² var(b), to within rounding. The bounds on x reach down to -273 °C.
+pub proof fn variance_carries_the_correlation(line: Line, x: F64) {
+  require 1e-6 <= line.center_x <= 10.0, 1e-6 <= x <= 10.0
+  require 1e-24 <= line.center_variance <= 1e20, 1e-24 <= line.slope_variance <= 1e20
+
+  spec intercept_variance = line.variance_at(0)
+  spec covariance = -line.center_x * line.slope_variance
+  spec uncorrelated = intercept_variance + x * x * line.slope_variance
+  claim (line.variance_at(x) - (uncorrelated + 2.0 * x * covariance)).abs() <= 1e-13 * uncorrelated
+
+  spec errors = intercept_variance.sqrt() * line.slope_variance.sqrt()
+  claim (line.correlation() * errors - covariance).abs() <= 1e-13 * -covariance
+
+  prove 1e-24 <= intercept_variance <= 1e23
+  roots_cancel(intercept_variance, line.slope_variance)
+  ratio = (line.slope_variance / intercept_variance).sqrt()
+  scaling_keeps_near(-line.center_x, ratio, errors, line.slope_variance)
+}
+
+proof fn roots_cancel(a: F64, b: F64) {
+  require 1e-24 <= a <= 1e23, 1e-24 <= b <= 1e20
+
+  spec ratio = (b / a).sqrt()
+  spec product = a.sqrt() * b.sqrt()
+  claim 1e-24 <= ratio <= 1e23 and 1e-25 <= product <= 1e22
+  claim (ratio * product - b).abs() <= 2e-14 * b
+
+  prove 1e-24 <= ratio <= 1e23 and 1e-25 <= product <= 1e22
+  prove (ratio * ratio * a - b).abs() <= 2e-15 * b
+  prove (product * product - a * b).abs() <= 2e-15 * (a * b)
+  prove ((ratio * product) * (ratio * product) - b * b).abs() <= 1e-14 * (b * b)
+}
+
+proof fn scaling_keeps_near(scale: F64, a: F64, b: F64, product: F64) {
+  require -10.0 <= scale <= -1e-6, 1e-24 <= a <= 1e23, 1e-25 <= b <= 1e22, 1e-24 <= product <= 1e20
+  require (a * b - product).abs() <= 2e-14 * product
+
+  claim (scale * a * b - scale * product).abs() <= 1e-13 * -(scale * product)
+}
