@@ -24,6 +24,22 @@ Options is cli.Cli {
   confidence as "--confidence PERCENT"
 }
 
+// Whatever is printed answers the shelf, loss and confidence on the command line, from the fit of
+// the measurements that were read.
+claim before io.write_stdout(text) {
+  any cli.read<Options>(_, _, _, _, _) returned options {
+    any io.Reader.read_all returned input { is_answer(text, input, options) }
+  }
+}
+
+spec fn is_answer(text: [u8], input: [u8], options: Options) -> Bool {
+  asked = Question { shelf: options.shelf, loss: options.loss, confidence: options.confidence }
+  measurements.read(input) returns chambers
+    and arrhenius.fit(chambers) returns fit
+    and report.answer(fit, asked) returns answer
+    and text == answer.bytes
+}
+
 fn run(options: Options) {
   // Nothing is printed unless the fit was accepted.
   claim before io.write_stdout(_) { arrhenius.fit returned _ }
@@ -34,6 +50,13 @@ fn run(options: Options) {
   }
 
   claim never uses Stdout except [io.write_stdout]
+
+  // A run that succeeds has read its input once, and printed one report.
+  claim if succeeds {
+    io.Reader.read_all.calls.size == 1
+      and io.write_stdout.calls.size == 1
+      and io.write_stdout never failed
+  }
 
   chambers = measurements.read(io.reader_or_stdin(options.file.path()).read_all())
   question = Question { shelf: options.shelf, loss: options.loss, confidence: options.confidence }

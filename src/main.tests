@@ -43,6 +43,19 @@ test "the example in the README" with scenarios {
   })
 }
 
+// The rate doubles from 80 to 90 °C, where half is lost in ten days and in five. So at 80 °C three
+// quarters are lost in 20 days.
+test "the life is the one for the shelf and loss on the command line" with scenarios {
+  rows = "A,80,0,100\nA,80,10,50\nA,80,20,25\nB,90,0,100\nB,90,5,50\n"
+  (shelf, loss, years) = each((80, 50, "0.0274"), (80, 75, "0.0548"), (90, 50, "0.0137"))
+  with_tool(() => {
+    outcome = run_command("--loss {loss} --confidence 60 --shelf {shelf} -", input: header + rows)
+    expect outcome.stdout.starts_with(
+      "Shelf life at {shelf} °C, until {loss}% is lost:\n  {years} years (60% interval: "
+    )
+  })
+}
+
 test "one temperature is refused, however it's spelled" with scenarios {
   with_tool(() => {
     expect run_on("A,80,0,100\nA,80,5,90\nA,80,9,80\nB,80.0,0,100\nB,8e1,9,70\nC,+80,0,100\n")

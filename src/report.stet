@@ -4,31 +4,67 @@ import unicode
 import ./arrhenius { Fit }
 import ./figures { Figures, show }
 import ./measurements { Celsius }
-import ./prediction { Interval, Loss }
+import ./prediction { Interval, Loss, Prediction }
 import ./student { Confidence }
-import ./warnings
+import ./warnings { Warning }
 
 pub data Question { shelf: Celsius, loss: Loss, confidence: Confidence }
 
 pub fn answer(fit: Fit, question: Question) -> Text {
-  predicted = prediction.predict(fit, question.shelf, question.loss, question.confidence)
+  // It's refused just when the prediction is.
+  spec asked_for = prediction.predict(fit, question.shelf, question.loss, question.confidence)
+  claim succeeds == (asked_for succeeds)
 
-  // They go right under the lifetime, so that it's never passed on without them.
-  var warning_lines = ""
-  for warning in warnings.find(fit, predicted, question.shelf) {
-    warning_lines.add("Warning: {printf.replace_control_chars(warning.message())}.\n")
+  // The warnings go right under the lifetime, so that it's never passed on without them.
+  claim if succeeds {
+    result
+      == life_lines(asked_for.years, question)
+        + warning_lines(warnings.find(fit, asked_for, question.shelf))
+        + details(fit, asked_for, question.confidence)
   }
 
+  predicted = prediction.predict(fit, question.shelf, question.loss, question.confidence)
+  life_lines(predicted.years, question)
+    + warning_lines(warnings.find(fit, predicted, question.shelf))
+    + details(fit, predicted, question.confidence)
+}
+
+fn life_lines(years: Interval, question: Question) -> Text {
+  // They open with the shelf and loss that were asked for.
+  claim result.starts_with(
+    "Shelf life at {question.shelf.text()} °C, until {question.loss.text()}% is lost:\n"
+  )
+
+  // The prover can't follow a float that's interpolated without `text`.
   """
-    Shelf life at {question.shelf} °C, until {question.loss}% is lost:
-      {with_interval(predicted.years, 3, "years", question.confidence)}
-    {warning_lines}
-    Activation energy: {with_interval(predicted.energy, 4, "kJ/mol", question.confidence)}
-    ln A: {with_interval(predicted.log_factor, 4, "for A per day", question.confidence)}
+    Shelf life at {question.shelf.text()} °C, until {question.loss.text()}% is lost:
+      {with_interval(years, 3, "years", question.confidence)}
+
+    """
+}
+
+fn details(fit: Fit, predicted: Prediction, confidence: Confidence) -> Text {
+  """
+
+    Activation energy: {with_interval(predicted.energy, 4, "kJ/mol", confidence)}
+    ln A: {with_interval(predicted.log_factor, 4, "for A per day", confidence)}
     Correlation of slope and intercept: {fit.line.correlation().to_fixed(5)}
 
     {rate_table(fit)}
     """
+}
+
+fn warning_lines(found: [Warning]) -> Text {
+  // Each warning has its line, in order.
+  claim result == found.flat_map(warning => warning_line(warning).bytes)
+
+  var lines = ""
+  for warning in found { lines.add(warning_line(warning)) }
+  lines
+}
+
+fn warning_line(warning: Warning) -> Text {
+  "Warning: {printf.replace_control_chars(warning.message())}.\n"
 }
 
 // The ends are rounded outward, so that rounding never narrows an interval.
