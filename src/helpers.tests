@@ -1,5 +1,6 @@
 import random
 import ./measurements { Chamber, Sample }
+import ./report { Question }
 
 // Each reading is (days, value).
 pub fn chamber_of(name: Str, celsius: F64, readings: [(F64, F64)]) -> Chamber {
@@ -25,4 +26,36 @@ pub fn noisy_chamber(celsius: F64, samples: Size, last_day: F64, edit rng: rando
   })
 
   chamber_of("at {celsius}", celsius, readings)
+}
+
+// Two to six chambers, which may share a temperature, with two to six samples each at uneven times.
+// The paper, the samples' scatter and the chambers' all vary, and one chamber in five barely ages.
+// Most of these studies get a life.
+pub fn varied_study(edit rng: random.Rng) -> List<Chamber> {
+  energy = 20.0 + 130.0 * rng.float()
+  scatter = [0.001, 0.01, 0.04][rng.below(3)]
+  chamber_scatter = [0.0, 0.05, 0.4][rng.below(3)]
+  most_samples = 2 + rng.below(5)
+
+  List.filled_by(2 + rng.below(5), index => {
+    celsius = 50.0 + 7.5 * F64(rng.below(8))
+    rate = true_rate(energy, celsius) * (chamber_scatter * rng.normal()).exp()
+    last_day = (if rng.below(5) == 0 { 4.0 * scatter } else { 0.3 + rng.float() }) / rate
+    start = 20.0 + 100.0 * rng.float()
+    readings = List.filled_by(2 + rng.below(most_samples - 1), sample => {
+      days = last_day * if sample < 2 { F64(sample) } else { rng.float() }
+      (days, start * (scatter * rng.normal() - rate * days).exp())
+    })
+
+    chamber_of("oven{index}", celsius, readings)
+  })
+}
+
+// From a freezer to above every oven, for any loss, and at levels from 50% to 99.9%.
+pub fn varied_question(edit rng: random.Rng) -> Question {
+  Question {
+    shelf: F64(rng.below(1500) - 400) / 10.0,
+    loss: F64(1 + rng.below(999)) / 10.0,
+    confidence: F64(500 + rng.below(500)) / 10.0,
+  }
 }

@@ -1,5 +1,5 @@
 import random
-import ./helpers { chamber_of, noisy_chamber }
+import ./helpers { chamber_of, noisy_chamber, varied_question, varied_study }
 import ./refusal { Refusal }
 
 table Heat   | celsius: F64 {
@@ -124,4 +124,81 @@ test "a life is followed by a warning just when no chamber can show its scatter"
       expect not text.contains("two measurements")
     }
   }
+}
+
+// The text between `before` and the next `after`, as a number.
+fn number_between(text: Str, before: Str, after: Str) -> F64 {
+  (_, some(rest)) = text.cut_text(before) else panic("\"{before}\" isn't in \"{text}\"")
+  rest.cut_text(after).0.to_float() else panic("no number follows \"{before}\" in \"{text}\"")
+}
+
+// What one step in the last of `figures` significant figures is worth.
+fn last_place(number: F64, figures: Int) -> F64 {
+  F64(10).pow(number.abs().log10().floor() + 1.0 - F64(figures)) * (1.0 + 1e-9)
+}
+
+// Checks the line that begins with `label`. Its interval holds the exact one, and isn't wider than
+// rounding needs.
+fn expect_reads_back(text: Str, label: Str, exact: Interval, figures: Int, confidence: F64) {
+  line = text.lines().first_where(line => line.starts_with(label)) else panic("no \"{label}\" line")
+  low = number_between(line, "interval: ", " to ")
+  high = number_between(line, " to ", ")")
+  expect exact.low - last_place(exact.low, figures) < low <= exact.low
+  expect exact.high <= high < exact.high + last_place(exact.high, figures)
+
+  estimate = number_between(line, label, " ")
+  expect estimate.is_near(exact.estimate, last_place(exact.estimate, figures) / 2.0)
+  expect low <= estimate <= high
+  expect number_between(line, "(", "%") == confidence
+}
+
+fn expect_table_reads_back(text: Str, fit: Fit) {
+  lines = text.lines()
+  for index, line in lines.last_items(fit.rates.size) {
+    rate = fit.rates[index]
+    [name, celsius, samples, per_day, error] =
+      line.words().list() else panic("a row has five cells")
+    expect name == rate.chamber and celsius.to_float() == rate.celsius
+    expect samples.to_int() == rate.sample_count
+    expect per_day.to_float() is some(shown)
+      and shown.is_near(rate.per_day, last_place(rate.per_day, 3) / 2.0)
+
+    if fit.sample_freedom == 0 {
+      expect error == "unknown"
+    } else {
+      expect error.strip_suffix("%")?.to_float() is some(percent)
+        and percent.is_near(100.0 * rate.relative_error, 0.050001)
+    }
+  }
+}
+
+test "a report reads back, with the exact intervals inside the printed ones" (seed: u64) {
+  var rng = random.new(seed), answered = 0
+  while answered < 5 {
+    fit = arrhenius.fit(varied_study(edit rng)) catch Refusal(_) { continue }
+    asked = varied_question(edit rng)
+    exact = prediction.predict(fit, asked.shelf, asked.loss, asked.confidence) catch Refusal(_) {
+      continue
+    }
+
+    answered += 1
+
+    text = answer(fit, asked)
+    expect number_between(text, "Shelf life at ", " °C") == asked.shelf
+    expect number_between(text, "until ", "% is lost") == asked.loss
+    expect_reads_back(text, "  ", exact.years, 3, asked.confidence)
+    expect_reads_back(text, "Activation energy: ", exact.energy, 4, asked.confidence)
+    expect_reads_back(text, "ln A: ", exact.log_factor, 4, asked.confidence)
+    expect number_between(text, "intercept: ", "\n").is_near(fit.line.correlation(), 5.0001e-6)
+    expect_table_reads_back(text, fit)
+  }
+}
+
+test "a chamber's name can't forge a line of the report" {
+  forged = chamber_of("x\nWarning: \u{1b}[8m", 50, [(0, 100), (1, 101), (2, 98), (3, 99.5)])
+  var rng = random.new(1)
+  chambers = [70.0, 80.0, 90.0].map(oven => noisy_chamber(oven, 5, 60, edit rng)) + [forged]
+  text = answer(arrhenius.fit(chambers), Question { shelf: 20, loss: 50, confidence: 95 })
+  expect text.lines().count(line => line.starts_with("Warning: ")) == 1
+  expect text.count("x\u{fffd}Warning: \u{fffd}[8m") == 2
 }
