@@ -1,7 +1,11 @@
 # Notes
 
 ## Open questions about the spec
-None.
+- **Rule 3 is false today in a fourth case: should the method change, or the rule?** Where chambers
+  disagree and their rates' errors are very unequal, as when all run for the same time, the intervals
+  are a little too narrow, with no warning. In one such design the 95% interval holds the life at
+  20 °C in 93% of studies, and at 110 °C in 88% (README.md has more). A wider method would change
+  the reports that the owner has accepted, so the method and the rule both stand for now.
 
 ## Rules that must always hold
 1. I get no lifetime from data at a single temperature, however many chambers supplied it.

@@ -87,6 +87,7 @@ table Study        | ovens: [F64]                   | samples: Int | days: F64? 
   before_and_after | [60.0, 70.0, 80.0, 90.0]       | 2            | none       | 0.03         | 0.05
   same_duration    | [60.0, 70.0, 80.0, 90.0]       | 8            | 40.0       | 0.02         | 0.05
   one_barely_aged  | [50.0, 70.0, 80.0, 90.0]       | 6            | 30.0       | 0.03         | 0.0
+  unequal_errors   | [60.0, 70.0, 80.0, 90.0]       | 8            | 90.0       | 0.01         | 0.05
 }
 
 fn simulated_chamber(study: Study, celsius: F64, edit rng: random.Rng) -> Chamber {
@@ -117,7 +118,7 @@ test "one oven with room controls seldom gets a life, since it would be wrong" {
 // chamber that has barely aged often seems to gain, and then the study is refused.
 test "a 95% interval holds the true life in 95% of studies or more, but not in all" {
   set_time_limit(120s)
-  study = each(Study.all)
+  study = each(Study.all.filter(study => study != :unequal_errors))  // That has its own test below.
   true_years = F64(2).ln() / true_rate(100, 20) / 365.25
 
   var rng = random.new(1), predicted = 0, held = 0
@@ -131,4 +132,76 @@ test "a 95% interval holds the true life in 95% of studies or more, but not in a
 
   expect predicted >= if study == :one_barely_aged { 1000 } else { 1980 }
   expect 0.935 <= F64(held) / F64(predicted) < 1.0
+}
+
+const shelves = [-18.0, 20.0, 75.0, 110.0]
+
+// The share of the answered studies in which each interval held its truth.
+data Coverage { answered: Int, lives: List<F64>, energy: F64, log_factor: F64 }
+
+fn Coverage.shares(self) -> List<F64> { @lives + [@energy, @log_factor] }
+
+fn share_holding(intervals: [Interval], truth: F64) -> F64 {
+  F64(intervals.count(interval => interval.low <= truth <= interval.high)) / F64(intervals.size)
+}
+
+// `lives` has a share for each of the shelves.
+fn coverage_of(study: Study, confidence: Confidence) -> Coverage {
+  var rng = random.new(2), answers = List<List<Prediction>>()
+  for _ in 0..2000 {
+    chambers = study.ovens.map(oven => simulated_chamber(study, oven, edit rng))
+    fit = arrhenius.fit(chambers) catch :no_decay(_) { continue }
+    answers.push(shelves.map(shelf => predict(fit, shelf, 10, confidence)) catch :unclear_decay {
+      continue
+    })
+  }
+
+  Coverage {
+    answered: answers.size,
+    lives: List.filled_by(shelves.size, index => {
+      true_years = -F64(0.9).ln() / true_rate(100, shelves[index]) / 365.25
+      share_holding(answers.map(answer => answer[index].years), true_years)
+    }),
+    energy: share_holding(answers.map(answer => answer[0].energy), 100),
+    log_factor: share_holding(
+      answers.map(answer => answer[0].log_factor),
+      true_rate(100, 1e15).ln(),
+    ),
+  }
+}
+
+// The test allows three times what chance would move a share by. Where one kind of scatter is all
+// that shows, the interval should be no wider than it needs to be, either.
+test "each interval holds its truth as often as it says, at any level and for any shelf" {
+  set_time_limit(120s)
+  study = each(Study.all.filter(study => study is not :same_duration | :unequal_errors))
+  confidence = each(50.0, 80.0, 95.0, 99.0)
+
+  coverage = coverage_of(study, confidence)
+  expect coverage.answered >= match study {
+    :one_barely_aged => 1000
+    :few_samples if confidence == 99.0 => 1600  // Its t is 9.9, so decay is often unclear.
+    else => 1980
+  }
+
+  level = confidence / 100.0
+  allowed = 3.0 * (level * (1.0 - level) / F64(coverage.answered)).sqrt()
+  for share in coverage.shares() {
+    expect share >= level - allowed
+    if study is :two_chambers | :few_samples | :before_and_after { expect share <= level + allowed }
+  }
+}
+
+// These fall short of rule 3 in NOTES.md, which has an open question about them. Their chambers
+// disagree, and have very unequal errors. The floors only keep that from getting worse unnoticed.
+test "chambers that all run for the same time miss a little too often, and no more" {
+  set_time_limit(120s)
+  study = each(Study.same_duration, :unequal_errors)
+  (confidence, cold_floor, floor) =
+    each((80.0, 0.74, 0.68), (95.0, 0.905, 0.845), (99.0, 0.975, 0.94))
+
+  coverage = coverage_of(study, confidence)
+  expect coverage.answered >= 1960
+  expect coverage.lives[..2].all(share => share >= cold_floor)
+  expect coverage.shares().all(share => share >= floor)
 }
