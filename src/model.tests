@@ -1,0 +1,178 @@
+// A plain model of the whole method, as README.md and NOTES.md give it. It uses the textbook's sums
+// and covariance matrix, and shares only Student's t with the program. Keep it apart from the code.
+import random
+import ./arrhenius
+import ./helpers { varied_question, varied_study }
+import ./measurements { Chamber }
+import ./prediction { Interval }
+import ./refusal { Refusal }
+import ./report { Question }
+import ./student
+
+data Reading { x: F64, y: F64, variance: F64 }
+
+// The line y = a + b x.
+data Textbook { a: F64, b: F64, var_a: F64, var_b: F64, cov: F64, misfit: F64 }
+
+fn solve(readings: [Reading], added_variance: F64 = 0.0) -> Textbook {
+  var w = 0.0, wx = 0.0, wy = 0.0, wxx = 0.0, wxy = 0.0
+  for reading in readings {
+    weight = 1.0 / (reading.variance + added_variance)
+    w += weight
+    wx += weight * reading.x
+    wy += weight * reading.y
+    wxx += weight * reading.x * reading.x
+    wxy += weight * reading.x * reading.y
+  }
+
+  determinant = w * wxx - wx * wx
+  a = (wxx * wy - wx * wxy) / determinant
+  b = (w * wxy - wx * wy) / determinant
+  var misfit = 0.0
+  for reading in readings {
+    misfit += (reading.y - a - b * reading.x).powi(2) / (reading.variance + added_variance)
+  }
+
+  Textbook {
+    a,
+    b,
+    var_a: wxx / determinant,
+    var_b: w / determinant,
+    cov: -wx / determinant,
+    misfit,
+  }
+}
+
+// The raw sums would lose most of their digits on 1 / kelvin, so x counts from 75 °C.
+const origin = 1.0 / 348.15
+
+fn x_of(celsius: F64) -> F64 { 1.0 / (celsius + 273.15) - origin }
+
+fn Textbook.variance_at(self, x: F64) -> F64 { @var_a + 2.0 * x * @cov + x * x * @var_b }
+
+fn sample_freedom(chambers: [Chamber]) -> Int {
+  chambers.sum(chamber => chamber.samples.size) - 2 * chambers.size
+}
+
+// Each chamber's ln(rate), with its variance from the pooled scatter.
+fn log_rates(chambers: [Chamber]) -> List<Reading> {
+  lines = chambers.map(chamber => {
+    solve(chamber.samples.map(sample => Reading {
+      x: sample.days,
+      y: sample.value.ln(),
+      variance: 1,
+    }))
+  })
+
+  var squares = 0.0
+  for line in lines { squares += line.misfit }
+  freedom = sample_freedom(chambers)
+  pooled = if freedom == 0 { 1e-18 } else { max(squares / F64(freedom), 1e-18) }
+
+  List.filled_by(chambers.size, index => {
+    rate = -lines[index].b
+    variance = pooled * lines[index].var_b / (rate * rate)
+    Reading { x: x_of(chambers[index].celsius), y: rate.ln(), variance }
+  })
+}
+
+fn arrhenius_line(chambers: [Chamber]) -> Textbook {
+  measured = log_rates(chambers)
+  first = solve(measured)
+  readings = measured.map(reading => {
+    times_too_high = reading.y.exp() / (first.a + first.b * reading.x).exp()
+    Reading { ..reading, variance: reading.variance * max(times_too_high, 1.0).powi(2) }
+  })
+
+  freedom = F64(chambers.size - 2)
+  if freedom == 0.0 or solve(readings).misfit <= freedom { return solve(readings) }
+
+  // Paule and Mandel's variance, found one decimal digit at a time.
+  var added = 0.0
+  for power in reverse -20..6 {
+    step = F64(10).powi(power)
+    for _ in 0..9 {
+      if solve(readings, added + step).misfit > freedom { added += step }
+    }
+  }
+
+  solve(readings, added)
+}
+
+fn expect_interval(found: Interval, estimate: F64, variance: F64, t: F64) {
+  margin = t * variance.sqrt()
+  expect found.estimate.is_near(estimate, 1e-5 * margin)
+  expect found.low.is_near(estimate - margin, 1e-5 * margin)
+  expect found.high.is_near(estimate + margin, 1e-5 * margin)
+}
+
+fn wider_t(chambers: [Chamber], line: Textbook, confidence: F64) -> F64 {
+  var candidates = List<F64>()
+  if sample_freedom(chambers) > 0 {
+    candidates.push(student.critical_value(confidence, sample_freedom(chambers)))
+  }
+
+  freedom = chambers.size - 2
+  if freedom > 0 {
+    candidates.push(
+      student.critical_value(confidence, freedom) * (line.misfit / F64(freedom)).sqrt()
+    )
+  }
+
+  candidates.max() else panic("a study with nothing to spare is refused")
+}
+
+fn expect_as_modeled(chambers: [Chamber], asked: Question) {
+  fit = arrhenius.fit(chambers)
+  predicted = prediction.predict(fit, asked.shelf, asked.loss, asked.confidence)
+
+  line = arrhenius_line(chambers)
+  t = wider_t(chambers, line, asked.confidence)
+  x = x_of(asked.shelf)
+  years = -(1.0 - asked.loss / 100.0).ln() / (line.a + line.b * x).exp() / 365.25
+  log_years = Interval {
+    low: predicted.years.low.ln(),
+    estimate: predicted.years.estimate.ln(),
+    high: predicted.years.high.ln(),
+  }
+
+  expect_interval(log_years, years.ln(), line.variance_at(x), t)
+
+  gas = 8.314462618 / 1000.0
+  expect_interval(predicted.energy, -line.b * gas, line.var_b * gas * gas, t)
+  expect_interval(predicted.log_factor, line.a - line.b * origin, line.variance_at(-origin), t)
+
+  covariance = line.cov - origin * line.var_b
+  correlation = covariance / (line.variance_at(-origin) * line.var_b).sqrt()
+  expect fit.line.correlation().is_near(correlation, 1e-8)
+}
+
+test "all three intervals are the ones that the textbook gives" (seed: u64) {
+  var rng = random.new(seed), answered = 0
+  while answered < 5 {
+    expect_as_modeled(varied_study(edit rng), varied_question(edit rng)) catch Refusal(_) {
+      continue
+    }
+
+    answered += 1
+  }
+}
+
+// A refusal for no good reason would pass the test above.
+test "a fit is refused just when the model finds no decay, or no energy" (seed: u64) {
+  var rng = random.new(seed)
+  for _ in 0..5 {
+    chambers = varied_study(edit rng)
+    if chambers.all(chamber => chamber.celsius == chambers[0].celsius) {
+      expect arrhenius.fit(chambers) fails :single_temperature
+    } else if log_rates(chambers).any(reading => reading.y.is_nan()) {
+      expect arrhenius.fit(chambers) fails :no_decay(_)
+    } else if chambers.size == 2 and sample_freedom(chambers) == 0 {
+      expect arrhenius.fit(chambers) fails :nothing_to_spare
+    } else if arrhenius_line(chambers).b >= 0.0 {
+      expect arrhenius.fit(chambers) fails :energy_not_positive
+    } else {
+      expect arrhenius.fit(chambers) succeeds
+    }
+  }
+}
