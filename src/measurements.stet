@@ -43,37 +43,60 @@ pub fn read(bytes: [u8]) -> List<Chamber> {
 }
 
 fn read_rows(text: Str) -> List<Chamber> {
-  var reader = csv.named_reader(text, ',')
-  reader.rename_columns(name => name.trim().lower_ascii())
-  for column in Column.all {
-    if not reader.names.has(column.name) { fail Problem.missing_column(column) }
-  }
+  var reader = csv.reader(text, ',')
+  if not reader.next() { fail Problem.missing_column(:chamber) }
+  layout = layout_of(reader.row, reader.line)
 
   var chambers = Map<Text, Chamber>()
-  while reader.next() {
-    // Spreadsheets export an empty row as a line of commas.
-    if reader.row.all(cell => cell.is_blank()) { continue }
-
-    name = cell(reader, :chamber)
-    if name.is_empty() { fail bad_cell(reader, :chamber) }
-    celsius = Celsius.of(number(reader, :celsius)) else fail bad_cell(reader, :celsius)
-    days = Days.of(number(reader, :days)) else fail bad_cell(reader, :days)
-    value = Value.of(number(reader, :value)) else fail bad_cell(reader, :value)
-
-    edit chamber = chambers.get_or_insert(name, Chamber { name, celsius })
-    if chamber.celsius != celsius { fail Problem.changed_temperature(reader.line, name) }
-    chamber.samples.push(Sample { days, value })
-  }
-
+  while reader.next() { add_row(edit chambers, reader.row, layout, reader.line) }
   chambers.values()
 }
 
-fn cell(reader: csv.Reader, column: Column) -> Text {
-  (reader.get(column.name) else panic("the header has every column")).trim()
+// Where each column is in a row, and how many cells a row has.
+data Layout { chamber: Size, celsius: Size, days: Size, value: Size, width: Size }
+  where chamber < width and celsius < width and days < width and value < width
+
+fn layout_of(header: [Text], line: Size) -> Layout {
+  Layout {
+    chamber: position_of(:chamber, header, line),
+    celsius: position_of(:celsius, header, line),
+    days: position_of(:days, header, line),
+    value: position_of(:value, header, line),
+    width: header.size,
+  }
 }
 
-fn number(reader: csv.Reader, column: Column) -> F64 {
-  cell(reader, column).to_float() else fail bad_cell(reader, column)
+// Only these four headings have to be unique, since the other columns are ignored.
+fn position_of(column: Column, header: [Text], line: Size) -> Size {
+  names = header.map(heading => heading.trim().lower_ascii())
+  position = names.find(column.name) else fail Problem.missing_column(column)
+  if names[position + 1..].has(column.name) {
+    fail Problem.not_csv(csv.ParseError { line, kind: :duplicate_column })
+  }
+
+  position
 }
 
-fn bad_cell(reader: csv.Reader, column: Column) -> Problem { :bad_cell(reader.line, column) }
+fn add_row(edit chambers: Map<Text, Chamber>, row: [Text], layout: Layout, line: Size) {
+  if row.size != layout.width {
+    fail Problem.not_csv(csv.ParseError { line, kind: :wrong_cell_count })
+  }
+
+  // Spreadsheets export an empty row as a line of commas.
+  if row.all(cell => cell.is_blank()) { return }
+
+  name = row[layout.chamber].trim()
+  if name.is_empty() { fail Problem.bad_cell(line, :chamber) }
+  celsius = Celsius.of(number(row[layout.celsius], line, :celsius))
+    else fail Problem.bad_cell(line, :celsius)
+  days = Days.of(number(row[layout.days], line, :days)) else fail Problem.bad_cell(line, :days)
+  value = Value.of(number(row[layout.value], line, :value)) else fail Problem.bad_cell(line, :value)
+
+  edit chamber = chambers.get_or_insert(name, Chamber { name, celsius })
+  if chamber.celsius != celsius { fail Problem.changed_temperature(line, name) }
+  chamber.samples.push(Sample { days, value })
+}
+
+fn number(cell: Str, line: Size, column: Column) -> F64 {
+  cell.trim().to_float() else fail Problem.bad_cell(line, column)
+}

@@ -1,3 +1,5 @@
+import random
+
 const header = "chamber,celsius,days,value\n"
 
 fn complaint(bytes: [u8]) -> Text {
@@ -10,6 +12,11 @@ test "reads a spreadsheet's export" {
     + "98.5,0,,\"hot, dry\",90\r\n\r\n,,,,\r\n 7e1 ,2.5,torn,\"hot, dry\",90.0\r\n"
   samples: List<Sample> = [Sample { days: 0, value: 98.5 }, Sample { days: 2.5, value: 70 }]
   expect read(text) == [Chamber { name: "hot, dry", celsius: 90, samples }]
+}
+
+test "columns that are ignored may share a heading" {
+  text = "chamber, celsius, days, value,{each(" , ", "note,note", "note,Note")}\nA,80,0,1,,\n"
+  expect read(text) == [Chamber { name: "A", celsius: 80, samples: [Sample { days: 0, value: 1 }] }]
 }
 
 test "a bad cell is refused, with its line" {
@@ -49,4 +56,152 @@ test "every row ends up in its own chamber, in order" (rows: List<(Oven, u16, u1
       .filter(row => row.0 == oven)
       .map(row => Sample { days: F64(row.1), value: F64(row.2) + 0.5 })
   }
+}
+
+// Names that need quotes, or that a careless reader would merge, with their temperatures.
+const ovens: List<(Text, F64)> = [
+  ("A", 80),
+  ("a", 80),
+  ("A 2", -18.5),
+  ("hot, dry", 90),
+  ("\"B\"", 0),
+  ("Öfchen", 62.25),
+  ("#7", 70),
+  ("chamber", 105),
+  ("80", 60),
+]
+
+const notes = ["", "torn", "7", "1,5", "said \"ok\"", "\"", "two\nlines", "a, b,\r\n\r\nc, d, 12"]
+
+fn one_of(choices: [Str], edit rng: random.Rng) -> Text { choices[rng.below(choices.size)] }
+
+// One of several ways to write a multiple of a quarter.
+fn spelled(number: F64, edit rng: random.Rng) -> Text {
+  sign = if number < 0.0 { "-" } else { one_of(["", "+", "0"], edit rng) }
+  size = number.abs()
+  sign + one_of(["{size}", size.to_fixed(4), "{size * 100.0}e-2", "{size}E+0"], edit rng)
+}
+
+// A cell with or without spaces around it, which is quoted if it has to be, and sometimes if not.
+fn dressed(text: Str, edit rng: random.Rng) -> Text {
+  spaces = ["", "", " ", "\t "]
+  padded = one_of(spaces, edit rng) + text + one_of(spaces, edit rng)
+  is_quoted = rng.below(4) == 0 or text.bytes.any(byte => byte is ',' | '"' | '\n')
+  if is_quoted { "\"{padded.replace("\"", "\"\"")}\"" } else { padded }
+}
+
+// A file as a person or a spreadsheet might write it. In `layout`, none is a column of notes.
+data MessyFile { text: Text, layout: List<Column?> }
+
+fn MessyFile.new(edit rng: random.Rng) -> MessyFile {
+  var layout: List<Column?> = [:chamber, :celsius, :days, :value]
+  layout.grow_by(rng.below(3), none)
+  rng.shuffle(edit layout)
+
+  var file = MessyFile { text: one_of(["", "\u{feff}"], edit rng), layout }
+  headings = List.filled_by(layout.size, index => match layout[index] {
+    some(column) => one_of([column.name, column.name.upper_ascii()], edit rng)
+    none => one_of(["", "value {index}"], edit rng)
+  })
+
+  file.add_line(headings, edit rng)
+  file
+}
+
+fn MessyFile.add_line(edit self, cells: [Text], edit rng: random.Rng) {
+  @text.add(cells.map(text => dressed(text, edit rng)).join(","))
+  @text.add(one_of(["\n", "\r\n"], edit rng))
+}
+
+// Adds a row, perhaps after some empty ones, and returns its line. `cells` go by `Column`'s order.
+fn MessyFile.add_row(edit self, cells: [Text], edit rng: random.Rng) -> Int {
+  if rng.below(5) == 0 { @text.add(one_of(["\n", "\r\n\n"], edit rng)) }
+  if rng.below(5) == 0 { @add_line(List<Text>.filled(@layout.size, ""), edit rng) }
+
+  line = @text.count("\n") + 1
+  row = @layout.map(place => match place {
+    some(column) => cells[Int(column)]
+    none => one_of(notes, edit rng)
+  })
+
+  @add_line(row, edit rng)
+  line
+}
+
+// Adds up to 20 good rows, and returns the chambers that they describe. Some rows repeat.
+fn MessyFile.add_good_rows(edit self, edit rng: random.Rng) -> List<Chamber> {
+  var chambers = List<Chamber>()
+  for _ in 0..rng.below(21) {
+    (name, celsius) = ovens[rng.below(ovens.size)]
+    most = [2, 4000][rng.below(2)]
+    sample = Sample { days: F64(rng.below(most)) / 4.0, value: F64(1 + rng.below(most)) / 4.0 }
+    numbers =
+      [celsius, F64(sample.days), F64(sample.value)].map(number => spelled(number, edit rng))
+    _ = @add_row([name] + numbers, edit rng)
+
+    match chambers.find_where(chamber => chamber.name == name) {
+      some(index) => chambers[index].samples.push(sample)
+      none => chambers.push(Chamber { name, celsius, samples: [sample] })
+    }
+  }
+
+  chambers
+}
+
+test "every measurement in a messy file is read as it was meant" (seed: u64) {
+  var rng = random.new(seed), file = MessyFile.new(edit rng)
+  chambers = file.add_good_rows(edit rng)
+  expect read(file.text) == chambers
+  expect read(file.text.trim_suffix("\n").trim_suffix("\r")) == chambers
+}
+
+const not_numbers = [
+  "", "-", ".", "n/a", "NaN", "inf", "1e999", "1e", "8O", "80C", "80%", "98,5", "1 000", "1_000",
+  "1.2.3", "0x10", "<5", "5-6", "--5", "−5", "８０", "5\n6",
+]
+
+fn bad_text(column: Column, edit rng: random.Rng) -> Text {
+  if column != :chamber and rng.below(3) > 0 { return one_of(not_numbers, edit rng) }
+  match column {
+    :chamber => ""
+    :celsius => one_of(["-273.15", "-300"], edit rng)
+    :days => one_of(["-1", "-1e-300"], edit rng)
+    :value => one_of(["0", "-0", "-5", "1e-999"], edit rng)
+  }
+}
+
+test "one bad cell anywhere in a messy file is refused, with its line" (seed: u64, column: Column) {
+  var rng = random.new(seed), file = MessyFile.new(edit rng)
+  _ = file.add_good_rows(edit rng)
+  var cells: List<Text> = ["A", "80", "5", "90"]
+  cells[Int(column)] = bad_text(column, edit rng)
+  line = file.add_row(cells, edit rng)
+  _ = file.add_good_rows(edit rng)
+  expect complaint(file.text) == Problem.bad_cell(line, column).message()
+}
+
+test "a row with only one cell filled in isn't taken for an empty one" (seed: u64, column: Column) {
+  var rng = random.new(seed), file = MessyFile.new(edit rng)
+  var cells = List<Text>.filled(4, "")
+  cells[Int(column)] = "80"
+  line = file.add_row(cells, edit rng)
+  first_empty: Column = if column == :chamber { :celsius } else { :chamber }
+  expect complaint(file.text) == Problem.bad_cell(line, first_empty).message()
+}
+
+test "a changed temperature anywhere in a messy file is refused, with its line" (seed: u64) {
+  var rng = random.new(seed), file = MessyFile.new(edit rng)
+  _ = file.add_row(["A", "80", "0", "100"], edit rng)
+  _ = file.add_good_rows(edit rng)
+  line = file.add_row(["A", one_of(["79", "80.00000000000001"], edit rng), "5", "90"], edit rng)
+  expect complaint(file.text) == "line {line}: chamber A had another temperature on an earlier line"
+}
+
+test "a row with a cell too few or too many is refused, with its line" (seed: u64, is_short: Bool) {
+  var rng = random.new(seed), file = MessyFile.new(edit rng)
+  _ = file.add_good_rows(edit rng)
+  line = file.text.count("\n") + 1
+  file.add_line(List<Text>.filled(file.layout.size + if is_short { -1 } else { 1 }, "80"), edit rng)
+  expect complaint(file.text)
+    == "a row has a different number of cells than the header, on line {line}"
 }
