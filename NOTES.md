@@ -41,3 +41,5 @@
 - `--confidence` is from 50 to below 100, and `--loss` is above 0 and below 100. A year is 365.25 days.
 - The file is UTF-8, with commas and decimal points. Columns may be in any order and any case. Other
   columns, empty rows and spaces around a cell are ignored. Chambers' names are case-sensitive.
+- A quoted cell that has a line break, and three or more numbers between commas or line breaks, is
+  refused with its line. That's what a pair of stray quotes, such as ditto marks, makes of a row.

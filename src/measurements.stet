@@ -23,6 +23,7 @@ pub type Problem =
   | missing_column(Column)
   | bad_cell(line: Int, column: Column)
   | changed_temperature(line: Int, chamber: Text)
+  | stray_quote(line: Int)
 
 pub fn Problem.message(self) -> Text {
   match self {
@@ -33,6 +34,8 @@ pub fn Problem.message(self) -> Text {
     :bad_cell(line, column) => "line {line}: {column.name} has to be {column.expected}"
     :changed_temperature(line, chamber) =>
       "line {line}: chamber {chamber} had another temperature on an earlier line"
+    :stray_quote(line) => "line {line}: a quoted cell runs on to later lines, "
+      + "and seems to hold a measurement: look for a stray \" mark"
   }
 }
 
@@ -57,6 +60,7 @@ data Layout { chamber: Size, celsius: Size, days: Size, value: Size, width: Size
   where chamber < width and celsius < width and days < width and value < width
 
 fn layout_of(header: [Text], line: Size) -> Layout {
+  if header.any(cell => hides_a_row(cell)) { fail Problem.stray_quote(line) }
   Layout {
     chamber: position_of(:chamber, header, line),
     celsius: position_of(:celsius, header, line),
@@ -82,6 +86,8 @@ fn add_row(edit chambers: Map<Text, Chamber>, row: [Text], layout: Layout, line:
     fail Problem.not_csv(csv.ParseError { line, kind: :wrong_cell_count })
   }
 
+  if row.any(cell => hides_a_row(cell)) { fail Problem.stray_quote(line) }
+
   // Spreadsheets export an empty row as a line of commas.
   if row.all(cell => cell.is_blank()) { return }
 
@@ -95,6 +101,15 @@ fn add_row(edit chambers: Map<Text, Chamber>, row: [Text], layout: Layout, line:
   edit chamber = chambers.get_or_insert(name, Chamber { name, celsius })
   if chamber.celsius != celsius { fail Problem.changed_temperature(line, name) }
   chamber.samples.push(Sample { days, value })
+}
+
+const separators = ascii_set(",\n")
+
+// Two stray quotes in one column, such as ditto marks, are valid CSV for a single cell that takes
+// in all that's between them. That's at least a line break and one row's three numbers.
+fn hides_a_row(cell: Str) -> Bool {
+  cell.has('\n')
+    and cell.split_in(separators).filter(part => part.trim().to_float() is not none).size >= 3
 }
 
 fn number(cell: Str, line: Size, column: Column) -> F64 {

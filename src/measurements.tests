@@ -205,3 +205,35 @@ test "a row with a cell too few or too many is refused, with its line" (seed: u6
   expect complaint(file.text)
     == "a row has a different number of cells than the header, on line {line}"
 }
+
+fn stray_quote_on(line: Int) -> Text {
+  "line {line}: a quoted cell runs on to later lines, and seems to hold a measurement: "
+    + "look for a stray \" mark"
+}
+
+// To CSV, all that's between two such marks is one cell, so the row count still looks right.
+test "ditto marks don't swallow a measurement" {
+  with_notes = "chamber,celsius,days,value,note\nA,70,0,100,torn\n"
+  expect complaint(with_notes + "A,70,5,95,\"\nA,70,7,93,\"\n") == stray_quote_on(3)
+  expect complaint("{header}A,70,0,100\n\",70,5,95\n\",70,7,93\n") == stray_quote_on(3)
+  expect complaint("chamber,celsius,days,value,\"note\nA,70,0,100,tear of 2\"\n")
+    == stray_quote_on(1)
+}
+
+test "a pair of stray quotes is refused, whichever column of notes has them" {
+  (position, gap, line_end) = (each(0..5), each(0..3), each("\n", "\r\n"))
+  var text = ""
+  for index in 0..(gap + 3) {
+    var cells: List<Text> = ["A", " 70", "{index} ", "9e1"]
+    if index == 0 { cells = Column.all.map(column => "{column.name}") }
+    cells.insert(position, if index == 1 or index == gap + 2 { "\"" } else { "" })
+    text.add(cells.join(",") + line_end)
+  }
+
+  expect complaint(text) == stray_quote_on(2)
+}
+
+test "a note may have several lines, or several numbers" {
+  note = each("torn\nat one edge, twice", "15,15,14,16", "widths\n15,14")
+  expect read("chamber,celsius,days,value,note\nA,80,0,1,\"{note}\"\n").size == 1
+}
