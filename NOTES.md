@@ -40,6 +40,7 @@
   that a barely aged chamber can't gain weight by luck.
 - `--confidence` is from 50 to below 100, and `--loss` is above 0 and below 100. A year is 365.25 days.
 - The file is UTF-8, with commas and decimal points. Columns may be in any order and any case. Other
-  columns, empty rows and spaces around a cell are ignored. Chambers' names are case-sensitive.
+  columns, empty rows and spaces around a cell, no-break ones too, are ignored. Chambers' names are
+  case-sensitive.
 - A quoted cell that has a line break, and three or more numbers between commas or line breaks, is
   refused with its line. That's what a pair of stray quotes, such as ditto marks, makes of a row.

@@ -1,5 +1,6 @@
 // Reads a CSV file of measurements, and groups them by chamber.
 import csv
+import unicode
 
 pub type Celsius = F64
   where it > -273.15 and it.is_finite(), "has to be above absolute zero, which is -273.15"
@@ -72,7 +73,7 @@ fn layout_of(header: [Text], line: Size) -> Layout {
 
 // Only these four headings have to be unique, since the other columns are ignored.
 fn position_of(column: Column, header: [Text], line: Size) -> Size {
-  names = header.map(heading => heading.trim().lower_ascii())
+  names = header.map(heading => unicode.trim(heading).lower_ascii())
   position = names.find(column.name) else fail Problem.missing_column(column)
   if names[position + 1..].has(column.name) {
     fail Problem.not_csv(csv.ParseError { line, kind: :duplicate_column })
@@ -91,7 +92,7 @@ fn add_row(edit chambers: Map<Text, Chamber>, row: [Text], layout: Layout, line:
   // Spreadsheets export an empty row as a line of commas.
   if row.all(cell => cell.is_blank()) { return }
 
-  name = row[layout.chamber].trim()
+  name = unicode.trim(row[layout.chamber])
   if name.is_empty() { fail Problem.bad_cell(line, :chamber) }
   celsius = Celsius.of(number(row[layout.celsius], line, :celsius))
     else fail Problem.bad_cell(line, :celsius)
@@ -109,9 +110,10 @@ const separators = ascii_set(",\n")
 // in all that's between them. That's at least a line break and one row's three numbers.
 fn hides_a_row(cell: Str) -> Bool {
   cell.has('\n')
-    and cell.split_in(separators).filter(part => part.trim().to_float() is not none).size >= 3
+    and cell.split_in(separators).filter(part => unicode.trim(part).to_float() is not none).size
+      >= 3
 }
 
 fn number(cell: Str, line: Size, column: Column) -> F64 {
-  cell.trim().to_float() else fail Problem.bad_cell(line, column)
+  unicode.trim(cell).to_float() else fail Problem.bad_cell(line, column)
 }

@@ -19,6 +19,12 @@ test "columns that are ignored may share a heading" {
   expect read(text) == [Chamber { name: "A", celsius: 80, samples: [Sample { days: 0, value: 1 }] }]
 }
 
+// Text that's pasted from a web page or a PDF often has one, and nobody can see it.
+test "a no-break space doesn't make a second chamber" {
+  expect read("{header}B,90,0,100\nB\u{a0},90,5,70\n").map(chamber => chamber.samples.size) == [2]
+  expect complaint("{header}\u{a0},90,0,100\n") == "line 2: chamber has to be a name"
+}
+
 test "a bad cell is refused, with its line" {
   expect complaint("{header}A,80,0,1\n\n ,80,0,1") == "line 4: chamber has to be a name"
   expect complaint("{header}A,{each("-273.15", "80C", "")},0,1")
@@ -84,7 +90,7 @@ fn spelled(number: F64, edit rng: random.Rng) -> Text {
 
 // A cell with or without spaces around it, which is quoted if it has to be, and sometimes if not.
 fn dressed(text: Str, edit rng: random.Rng) -> Text {
-  spaces = ["", "", " ", "\t "]
+  spaces = ["", "", " ", "\t ", "\u{a0}"]
   padded = one_of(spaces, edit rng) + text + one_of(spaces, edit rng)
   is_quoted = rng.below(4) == 0 or text.bytes.any(byte => byte is ',' | '"' | '\n')
   if is_quoted { "\"{padded.replace("\"", "\"\"")}\"" } else { padded }
