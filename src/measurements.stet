@@ -1,4 +1,6 @@
 // Reads a CSV file of measurements, and groups them by chamber.
+part rows
+
 import csv
 import unicode
 
@@ -42,17 +44,37 @@ pub fn Problem.message(self) -> Text {
 
 // The chambers come in the order of their first rows.
 pub fn read(bytes: [u8]) -> List<Chamber> {
+  // No measurement is skipped, repeated, made up, put in the wrong chamber or misread.
+  claim if succeeds { is_read_from(result, bytes) }
+
   text = bytes.utf8() else fail Problem.not_utf8
   read_rows(text) catch csv.ParseError(reason) { fail Problem.not_csv(reason) }
 }
 
 fn read_rows(text: Str) -> List<Chamber> {
+  claim if succeeds { is_read_from(result, text) }
+
+  spec table = csv.table_of(csv.without_bom(text, true), ',')
   var reader = csv.reader(text, ',')
   if not reader.next() { fail Problem.missing_column(:chamber) }
+  prove table.size > 0 and reader.row == table[0]
   layout = layout_of(reader.row, reader.line)
 
+  spec var done = 1
   var chambers = Map<Text, Chamber>()
-  while reader.next() { add_row(edit chambers, reader.row, layout, reader.line) }
+  while reader.next() {
+    invariant reader.separator_byte() == ',' and not reader.is_exact()
+    invariant 1 <= done <= table.size and csv.table_of(reader.remaining(), ',') == table[done..]
+    invariant every row in table[1..done] { row.size == layout.width }
+    invariant is_grouping(chambers, table[1..done], layout)
+
+    prove done < table.size and reader.row == table[done]
+    add_row(edit chambers, reader.row, layout, reader.line)
+    spec done += 1
+  }
+
+  prove done == table.size
+  proof values_are_the_chambers(chambers, table[1..], layout)
   chambers.values()
 }
 
@@ -61,6 +83,8 @@ data Layout { chamber: Size, celsius: Size, days: Size, value: Size, width: Size
   where chamber < width and celsius < width and days < width and value < width
 
 fn layout_of(header: [Text], line: Size) -> Layout {
+  claim if succeeds { is_layout_of(result, header) }
+
   if header.any(cell => hides_a_row(cell)) { fail Problem.stray_quote(line) }
   Layout {
     chamber: position_of(:chamber, header, line),
@@ -73,6 +97,8 @@ fn layout_of(header: [Text], line: Size) -> Layout {
 
 // Only these four headings have to be unique, since the other columns are ignored.
 fn position_of(column: Column, header: [Text], line: Size) -> Size {
+  claim if succeeds { is_column(header, result, column.name) }
+
   names = header.map(heading => unicode.trim(heading).lower_ascii())
   position = names.find(column.name) else fail Problem.missing_column(column)
   if names[position + 1..].has(column.name) {
@@ -83,6 +109,18 @@ fn position_of(column: Column, header: [Text], line: Size) -> Size {
 }
 
 fn add_row(edit chambers: Map<Text, Chamber>, row: [Text], layout: Layout, line: Size) {
+  claim if succeeds { row.size == layout.width }
+  claim if succeeds {
+    every name: Text {
+      if is_for(name, row, layout) {
+        chambers.get(name) is some(chamber)
+          and is_extended(chamber, (old chambers).get(name), name, row, layout)
+      } else {
+        identical(chambers.get(name), (old chambers).get(name))
+      }
+    }
+  }
+
   if row.size != layout.width {
     fail Problem.not_csv(csv.ParseError { line, kind: :wrong_cell_count })
   }
