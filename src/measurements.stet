@@ -109,7 +109,13 @@ fn position_of(column: Column, header: [Text], line: Size) -> Size {
 }
 
 fn add_row(edit chambers: Map<Text, Chamber>, row: [Text], layout: Layout, line: Size) {
-  claim if succeeds { row.size == layout.width }
+  // A row is refused just when something is wrong with it, and a bad cell is named with its line.
+  claim succeeds == is_acceptable(row, layout, old chambers)
+  claim if fails Problem.bad_cell(at, column) {
+    at == line and not is_good_cell(row, layout, column)
+  }
+
+  // Its sample goes to its own chamber, and the others are left alone.
   claim if succeeds {
     every name: Text {
       if is_for(name, row, layout) {

@@ -38,14 +38,38 @@ spec fn is_for(name: Str, row: Row, layout: Layout) -> Bool {
     and unicode.trim(text_of(row[layout.chamber])) == name
 }
 
+spec fn number_in(cell: [u8]) -> F64? { unicode.trim(text_of(cell)).to_float() }
+
 spec fn says(row: Row, position: Int, number: F64) -> Bool {
-  0 <= position < row.size and unicode.trim(text_of(row[position])).to_float() == number
+  0 <= position < row.size and number_in(row[position]) == number
 }
 
 spec fn is_measurement(row: Row, layout: Layout, celsius: F64, sample: Sample) -> Bool {
   says(row, layout.celsius, celsius)
     and says(row, layout.days, sample.days)
     and says(row, layout.value, sample.value)
+}
+
+spec fn is_good_cell(row: Row, layout: Layout, column: Column) -> Bool {
+  row.size == layout.width and match column {
+    :chamber => unicode.trim(text_of(row[layout.chamber])) != ""
+    :celsius =>
+      number_in(row[layout.celsius]) is some(celsius) and celsius > -273.15 and celsius.is_finite()
+    :days => number_in(row[layout.days]) is some(days) and days >= 0.0
+    :value => number_in(row[layout.value]) is some(value) and value > 0.0
+  }
+}
+
+spec fn is_acceptable(row: Row, layout: Layout, earlier: Map<Text, Chamber>) -> Bool {
+  if row.size != layout.width or any cell in row { hides_a_row(text_of(cell)) } { return false }
+  if is_empty_row(row) { return true }
+  is_good_cell(row, layout, :chamber)
+    and is_good_cell(row, layout, :celsius)
+    and is_good_cell(row, layout, :days)
+    and is_good_cell(row, layout, :value)
+    and if earlier.get(unicode.trim(text_of(row[layout.chamber]))) is some(chamber) {
+      says(row, layout.celsius, chamber.celsius)
+    }
 }
 
 // True if `after` is the chamber that was there before, or else a new one, with the row's sample
