@@ -74,6 +74,25 @@ test "a hotter chamber that ages no faster is refused" with scenarios {
   })
 }
 
+test "data that's too scant or too extreme is refused, with its reason" with scenarios {
+  hot = "B,90,0,100\nB,90,5,70\n"
+  with_tool(() => {
+    expect run_on("") == refused("there are no measurements")
+    expect run_on("A,80,5,100\n" + hot)
+      == refused("chamber A needs measurements at two or more times")
+    expect run_on("A,80,0,100\nA,80,5,100\n" + hot)
+      == refused("chamber A shows no decay, so it has no rate: age it longer, or leave it out")
+    expect run_on("A,80,0,100\nA,80,5,90\n" + hot) == refused(
+      "two chambers with two measurements each can't show their own uncertainty: add one more"
+    )
+    expect run_on("A,80,0,100\nA,80,1e300,90\n" + hot)
+      == refused("the numbers are too large or too small to work with")
+    expect run_command("tensile.csv --shelf -273 --loss 50") == refused(
+      "the shelf life's interval is beyond the range of numbers: the data can't reach that far"
+    )
+  })
+}
+
 test "bad input exits with 2" with scenarios {
   with_tool(() => {
     expect run_on("A,80,0,none\n") == CommandResult {

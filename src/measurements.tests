@@ -42,6 +42,10 @@ test "a bad file is refused" {
   expect read([0xff]) fails :not_utf8
   expect read("{header}A,80,0,1\nA,70,1,1") fails :changed_temperature(3, "A")
 
+  expect complaint([0xff]) == "the measurements aren't UTF-8 text"
+  expect complaint("chamber;celsius;days;value\n")
+    == "there's no chamber column: the first line should be chamber,celsius,days,value"
+
   // A decimal comma makes an extra cell, which mustn't be dropped.
   expect complaint("{header}A,80,0,98,5")
     == "a row has a different number of cells than the header, on line 2"

@@ -14,6 +14,9 @@ expect warnings_for(good_chambers(), shelf: each(20.0, 90.0)) == []
 expect warnings_for(good_chambers(), shelf: 293.15) == [:hot_shelf]
 expect warnings_for(good_chambers()[..2]) == [:two_chambers]
 
+expect Warning.energy_may_be_zero.message()
+  == "the activation energy's interval reaches zero, so heat may have no effect"
+
 test "a chamber that has barely aged is named" {
   cool = chamber_of("cool", 50, [(0, 100), (1, 101), (2, 98), (3, 99.5)])
   expect warnings_for(good_chambers() + [cool]) == [:barely_aged("cool")]
