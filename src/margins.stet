@@ -22,8 +22,6 @@ pub proof fn neither_doubt_is_hidden(fit: Fit, shelf: Celsius, confidence: Confi
   claim log_life_margin(fit, shelf, confidence) >= factor_by_samples(fit, confidence) * error
   claim log_life_margin(fit, shelf, confidence) >= factor_by_chambers(fit, confidence) * error
 
-  reciprocals_in_order(shelf, shelf)
-  variances_in_order(fit.line, x, x)
   factors_in_order(
     factor_by_samples(fit, confidence),
     wider_factor(fit, confidence),

@@ -72,7 +72,6 @@ pub proof fn variance_carries_the_correlation(line: Line, x: F64) {
   spec errors = intercept_variance.sqrt() * line.slope_variance.sqrt()
   claim (line.correlation() * errors - covariance).abs() <= 1e-13 * -covariance
 
-  prove 1e-24 <= intercept_variance <= 1e23
   roots_cancel(intercept_variance, line.slope_variance)
   ratio = (line.slope_variance / intercept_variance).sqrt()
   scaling_keeps_near(-line.center_x, ratio, errors, line.slope_variance)

@@ -130,16 +130,6 @@ proof fn values_are_the_chambers(chambers: Map<Text, Chamber>, rows: [Row], layo
   claim are_chambers_of(chambers.values(), rows, layout)
 
   values = chambers.values()
-  entries = chambers.entry_list()
-  prove every index in 0..values.size {
-    chambers.get(entries[index].key) is some(chamber) and identical(chamber, values[index])
-  }
-
-  prove every index in 0..values.size { values[index].name == entries[index].key }
-  prove every chamber in values { has_its_rows(chamber, rows, layout) }
-  prove every later in 0..values.size {
-    every earlier in 0..later { values[earlier].name != values[later].name }
-  }
 
   prove every index in 0..rows.size {
     is_empty_row(rows[index]) or any chamber in values { is_for(chamber.name, rows[index], layout) }
@@ -158,8 +148,6 @@ proof fn row_has_a_chamber(chambers: Map<Text, Chamber>, rows: [Row], layout: La
 
   if not is_empty_row(rows[index]) {
     name = unicode.trim(text_of(rows[index][layout.chamber]))
-    prove is_for(name, rows[index], layout)
     prove rows_for(name, rows, layout).size > 0
-    prove chambers.get(name) is some(chamber) and chamber.name == name
   }
 }
