@@ -247,3 +247,18 @@ test "before-and-after readings get a warning, ahead of any other" with scenario
       == CommandResult { stdout: at_95 + warning + hot_shelf + rest }
   })
 }
+
+const four_ovens = "A,60,0,100.6\nA,60,40,93.9\nA,60,80,90.2\nB,70,0,99.5\nB,70,40,87.0\n"
+  + "B,70,80,74.0\nC,80,0,100.6\nC,80,40,66.3\nC,80,80,45.1\nD,90,0,99.3\nD,90,40,36.6\n"
+  + "D,90,80,13.0\n"
+
+// The room's samples clearly lost 5% in about 0.15 years. The ovens alone would say 9 years.
+test "a cool chamber that clearly ages far faster than the ovens imply isn't ignored"
+    with scenarios {
+  rows = "room,23,0,100.3\nroom,23,40,96.1\nroom,23,80,93.0\n" + four_ovens
+  with_tool(() => {
+    life = run_command("- --shelf 23 --loss 5", input: header + rows).stdout.lines()[1]
+    [_, _, _, _, low, ..] = life.words().list() else panic("the life has an interval")
+    expect low.to_float() is some(years) and years < 0.15
+  })
+}
