@@ -1,3 +1,4 @@
+import random
 import ./helpers { chamber_of, exact_chamber, true_rate }
 import ./measurements { Chamber }
 
@@ -81,4 +82,40 @@ test "the energy may be zero just when the rise in rate is inside its margin" {
     exact_chamber(90, 0.01 * rise.exp()),
   ]
   expect warnings_for(chambers) == expected
+}
+
+// The same chamber, with its clock scaled so that its rate is `factor` times as high.
+fn sped_up(chamber: Chamber, factor: F64) -> Chamber {
+  readings = chamber.samples.map(sample => (sample.days / factor, F64(sample.value)))
+  chamber_of(chamber.name, chamber.celsius, readings)
+}
+
+// Three to five chambers with errors from 1% to 30%, one of which is up to 400 times off the line.
+fn study_with_a_stray(edit rng: random.Rng) -> List<Chamber> {
+  var ovens: List<F64> = [23, 40, 50, 60, 70, 80, 90]
+  rng.shuffle(edit ovens)
+  var chambers = List<Chamber>()
+  for oven in ovens[..3 + rng.below(3)] {
+    chambers.push(chamber_with_error("at {oven}", oven, 0.01 + 0.29 * rng.float()))
+  }
+
+  chambers[0] = sped_up(chambers[0], (12.0 * rng.float() - 6.0).exp())
+  chambers
+}
+
+// This is about the harm, and knows nothing of the method's weights. The factor of 3 leaves room
+// for a chamber's own error, of up to 25%, and for its honest differences from the others.
+test "the life at a chamber's temperature is never far from what it showed, unless it's named" (
+  seed: u64,
+) {
+  var rng = random.new(seed)
+  for _ in 0..20 {
+    fit = arrhenius.fit(study_with_a_stray(edit rng)) catch :energy_not_positive { continue }
+    for rate in fit.rates {
+      predicted = prediction.predict(fit, rate.celsius, 50, 95) catch :unclear_decay { continue }
+      if find(fit, predicted, rate.celsius).has(:barely_aged(rate.chamber)) { continue }
+      shown_years = F64(2).ln() / rate.per_day / 365.25
+      expect predicted.years.low / 3.0 < shown_years < predicted.years.high * 3.0
+    }
+  }
 }
