@@ -37,7 +37,8 @@
 - A warning follows the lifetime if there are only two chambers, a rate's standard error is over 25%,
   the activation energy's interval reaches zero, or the shelf is hotter than every chamber.
 - Where a rate is above a first fit of the line, its error is taken relative to the line's rate, so
-  that a barely aged chamber can't gain weight by luck.
+  that a barely aged chamber can't gain weight by luck. That can take it past 50% only for a chamber
+  that's named as barely aged. Any other chamber that's far off the line widens the intervals.
 - `--confidence` is from 50 to below 100, and `--loss` is above 0 and below 100. A year is 365.25 days.
 - The file is UTF-8, with commas and decimal points. Columns may be in any order and any case. Other
   columns, empty rows and spaces around a cell, no-break ones too, are ignored. Chambers' names are

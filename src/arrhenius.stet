@@ -59,21 +59,29 @@ pub fn fit(chambers: [Chamber]) -> Fit {
   Fit { line, rates: measured.rates, sample_freedom: measured.freedom, chamber_freedom }
 }
 
+// A chamber that has clearly aged is weighed as if its error were at most this, however far it is
+// above the line. Luck can't explain its rate, so it has to count as disagreement.
+const max_error_if_aged = 0.5
+
 // In a chamber that has barely aged, scatter can make the rate many times too high, and so make its
 // relative error look small. So where a first line puts the rate lower than was measured, the error
 // is taken relative to that lower rate.
 fn points_of(rates: [Rate]) -> List<Point> {
-  points = rates.map(rate => Point {
+  first_line = line_through(rates.map(rate => point_of(rate)))
+  rates.map(rate => {
+    point = point_of(rate)
+    log_excess = max(point.y - first_line.height_at(point.x), 0.0)
+    least_weight = if rate.has_barely_aged() { 0.0 } else { max_error_if_aged.powi(-2) }
+    Point { ..point, weight: max(point.weight * (-2.0 * log_excess).exp(), least_weight) }
+  })
+}
+
+fn point_of(rate: Rate) -> Point {
+  Point {
     x: reciprocal_kelvin(rate.celsius),
     y: rate.per_day.ln(),
     weight: rate.relative_error.powi(-2),
-  })
-
-  first_line = line_through(points)
-  points.map(point => {
-    log_excess = max(point.y - first_line.height_at(point.x), 0.0)
-    Point { ..point, weight: point.weight * (-2.0 * log_excess).exp() }
-  })
+  }
 }
 
 // Chambers differ in ways that their own samples can't show, such as humidity. This is Paule and

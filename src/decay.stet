@@ -16,6 +16,11 @@ pub data Rate {
   relative_error: F64,  // the standard error over the rate, which is also that of its logarithm
 }
 
+// Beyond this, the error of a rate's logarithm is no longer close to normal.
+const max_relative_error = 0.25
+
+pub fn Rate.has_barely_aged(self) -> Bool { @relative_error > max_relative_error }
+
 // `freedom` is the number of samples beyond the two that each chamber's line needs. If it's 0,
 // nothing shows the samples' scatter, and each `relative_error` is only that of rounding.
 pub data Decay { rates: List<Rate>, freedom: Int }

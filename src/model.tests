@@ -81,7 +81,9 @@ fn arrhenius_line(chambers: [Chamber]) -> Textbook {
   first = solve(measured)
   readings = measured.map(reading => {
     times_too_high = reading.y.exp() / (first.a + first.b * reading.x).exp()
-    Reading { ..reading, variance: reading.variance * max(times_too_high, 1.0).powi(2) }
+    error = reading.variance.sqrt()
+    raised = error * max(times_too_high, 1.0)
+    Reading { ..reading, variance: (if error > 0.25 { raised } else { min(raised, 0.5) }).powi(2) }
   })
 
   freedom = F64(chambers.size - 2)

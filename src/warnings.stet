@@ -3,9 +3,6 @@ import ./arrhenius { Fit }
 import ./measurements { Celsius }
 import ./prediction { Prediction }
 
-// Beyond this, the error of a rate's logarithm is no longer close to normal.
-const max_relative_error = 0.25
-
 pub type Warning =
   | scatter_unseen
   | two_chambers
@@ -50,7 +47,7 @@ pub fn find(fit: Fit, predicted: Prediction, shelf: Celsius) -> List<Warning> {
   if fit.sample_freedom == 0 { warnings.push(:scatter_unseen) }
   if fit.chamber_freedom == 0 { warnings.push(:two_chambers) }
   for rate in fit.rates {
-    if rate.relative_error > max_relative_error { warnings.push(:barely_aged(rate.chamber)) }
+    if rate.has_barely_aged() { warnings.push(:barely_aged(rate.chamber)) }
   }
 
   if predicted.energy.low <= 0.0 { warnings.push(:energy_may_be_zero) }
