@@ -262,3 +262,16 @@ test "a cool chamber that clearly ages far faster than the ovens imply isn't ign
     expect low.to_float() is some(years) and years < 0.15
   })
 }
+
+// As when each chamber's unaged samples are all written down as 100%.
+test "a repeated row doesn't pass for a measure of the scatter" with scenarios {
+  two = "room,23,0,61.0\nroom,23,0,61.0\nroom,23,60,59.6\noven,90,0,60.4\noven,90,60,13.1\n"
+  with_tool(() => {
+    expect run_on(two) == refused(
+      "two chambers with two measurements each can't show their own uncertainty: add one more"
+    )
+
+    report = run_on(before_and_after + "A,50,0,61.0\n").stdout
+    expect report == run_on(before_and_after).stdout.replace("50        2", "50        3")
+  })
+}
