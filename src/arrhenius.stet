@@ -34,10 +34,9 @@ pub fn fit(chambers: [Chamber]) -> Fit {
 
   claim (fails Refusal.single_temperature) == is_single_temperature(chambers)
 
-  // The samples show their scatter unless every chamber has exactly two.
+  // The samples show their scatter just when some chamber has three different readings.
   claim if succeeds {
-    result.sample_freedom >= 0
-      and (result.sample_freedom == 0) == every chamber in chambers { chamber.samples.size == 2 }
+    (result.sample_freedom > 0) == any chamber in chambers { decay.can_show_scatter(chamber) }
   }
 
   // No chamber is dropped, and every sample is counted.

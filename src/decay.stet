@@ -34,6 +34,15 @@ pub spec fn are_rates_of(rates: [Rate], chambers: [Chamber]) -> Bool {
   }
 }
 
+// Two readings always fit a line, and so do any copies of them. It takes a third to show scatter.
+pub spec fn can_show_scatter(chamber: Chamber) -> Bool {
+  any first in chamber.samples {
+    any second in chamber.samples {
+      any third in chamber.samples { first != second and first != third and second != third }
+    }
+  }
+}
+
 // Each chamber has its own starting value. They share one estimate of the samples' scatter, so that
 // a chamber whose few samples line up by luck doesn't outweigh the others.
 pub fn measure(chambers: [Chamber]) -> Decay {
