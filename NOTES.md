@@ -31,6 +31,8 @@
 - The samples' scatter is taken as at least one part in a billion, in judging clear decay too.
 - If decay isn't clear, and a chamber shows no decay or the energy isn't positive, the refusal gives
   that other reason.
+- If no chamber has three different readings, the other rows are copies that show no scatter. So the
+  study counts as one with two measurements in each chamber. Otherwise every row is a sample.
 - Two chambers with two measurements each are refused, since nothing shows their uncertainty.
 - With two measurements in every chamber, the rates' standard errors are shown as "unknown".
 - A life whose interval doesn't fit in a 64-bit float is refused.

@@ -40,9 +40,9 @@ pub fn fit(chambers: [Chamber]) -> Fit {
   }
 
   // No chamber is dropped, and every sample is counted.
-  claim if succeeds {
-    decay.are_rates_of(result.rates, chambers)
-      and result.sample_freedom == chambers.sum(chamber => chamber.samples.size - 2)
+  claim if succeeds { decay.are_rates_of(result.rates, chambers) }
+  claim if succeeds and result.sample_freedom > 0 {
+    result.sample_freedom == chambers.sum(chamber => chamber.samples.size - 2)
   }
 
   first = chambers.first() else fail Refusal.no_measurements

@@ -21,8 +21,8 @@ const max_relative_error = 0.25
 
 pub fn Rate.has_barely_aged(self) -> Bool { @relative_error > max_relative_error }
 
-// `freedom` is the number of samples beyond the two that each chamber's line needs. If it's 0,
-// nothing shows the samples' scatter, and each `relative_error` is only that of rounding.
+// `freedom` is the number of samples beyond the two that each chamber's line needs. It's 0 if
+// nothing shows the samples' scatter, and then each `relative_error` is only that of rounding.
 pub data Decay { rates: List<Rate>, freedom: Int }
 
 // True if there's one rate for each chamber, in order, with its name, temperature and sample count.
@@ -48,16 +48,17 @@ pub spec fn can_show_scatter(chamber: Chamber) -> Bool {
 pub fn measure(chambers: [Chamber]) -> Decay {
   claim if succeeds {
     result.freedom >= 0
-      and (result.freedom == 0) == every chamber in chambers { chamber.samples.size == 2 }
+      and (result.freedom > 0) == any chamber in chambers { can_show_scatter(chamber) }
   }
 
   claim if succeeds { are_rates_of(result.rates, chambers) }
-  claim if succeeds {
+  claim if succeeds and result.freedom > 0 {
     result.freedom == chambers.sum(chamber => chamber.samples.size - 2)
   }
 
   lines = chambers.map(chamber => falling_line(chamber))
-  freedom = chambers.sum(chamber => chamber.samples.size - 2)
+  shows_scatter = chambers.any(chamber => has_third_reading(chamber))
+  freedom = if shows_scatter { chambers.sum(chamber => chamber.samples.size - 2) } else { 0 }
   misfit = math.sum_of(lines, line => line.misfit)
 
   // Perfect data would otherwise have infinite weight.
@@ -76,6 +77,14 @@ pub fn measure(chambers: [Chamber]) -> Decay {
   }
 
   Decay { rates, freedom }
+}
+
+fn has_third_reading(chamber: Chamber) -> Bool {
+  claim result == can_show_scatter(chamber)
+
+  first = chamber.samples.first() else return false
+  second = chamber.samples.first_where(sample => sample != first) else return false
+  chamber.samples.any(sample => sample != first and sample != second)
 }
 
 // True if the line drops by more than rounding could explain. The slope of flat data can come out

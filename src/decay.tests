@@ -19,6 +19,12 @@ test "the chambers share one estimate of scatter" {
   expect decay.rates[1].relative_error.is_near(F64(0.03).sqrt() / 4.0, 1e-12)
 }
 
+test "equal readings are separate samples, once any chamber shows scatter" {
+  tied = chamber_of("A", 80, [(0, 100), (0, 100), (5, 90), (5, 90)])
+  expect measure([tied]).freedom == 0
+  expect measure([tied, chamber_of("B", 90, [(0, 100), (0, 101), (5, 70)])]).freedom == 3
+}
+
 test "a chamber needs two times" {
   expect measure([chamber_of("A", 80, [(5, 100)])]) fails :single_time("A")
   expect measure([chamber_of("A", 80, [(5, 100), (5, 90), (5, 80)])]) fails :single_time("A")
