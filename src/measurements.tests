@@ -230,6 +230,11 @@ test "ditto marks don't swallow a measurement" {
     == stray_quote_on(1)
 }
 
+test "nor one that has a typing mistake" {
+  with_notes = "chamber,celsius,days,value,note\nA,70,0,100,torn\n"
+  expect complaint(with_notes + "A,70,5,95,\"\nA,70,7,9O,\"\n") == stray_quote_on(3)
+}
+
 test "a pair of stray quotes is refused, whichever column of notes has them" {
   (position, gap, line_end) = (each(0..5), each(0..3), each("\n", "\r\n"))
   var text = ""
