@@ -248,6 +248,23 @@ test "a pair of stray quotes is refused, whichever column of notes has them" {
   expect complaint(text) == stray_quote_on(2)
 }
 
+test "a pair of ditto marks is refused, whatever their rows hold" (seed: u64) {
+  var rng = random.new(seed)
+  position = rng.below(5)
+  line_end = one_of(["\n", "\r\n"], edit rng)
+  var headings = Column.all.map(column => "{column.name}")
+  headings.insert(position, "note")
+
+  var text = headings.join(",") + line_end
+  for _ in 0..2 {
+    var cells = List.filled_by(4, _ => one_of(["70", "", " ", "9O", "n/a"], edit rng))
+    cells.insert(position, "\"")
+    text.add(cells.join(",") + line_end)
+  }
+
+  expect complaint(text) == stray_quote_on(2)
+}
+
 test "a note may have several lines, or several numbers" {
   note = each("torn\nat one edge, twice", "15,15,14,16", "widths\n15,14")
   expect read("chamber,celsius,days,value,note\nA,80,0,1,\"{note}\"\n").size == 1
