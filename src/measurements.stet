@@ -150,12 +150,21 @@ fn add_row(edit chambers: Map<Text, Chamber>, row: [Text], layout: Layout, line:
 
 const separators = ascii_set(",\n")
 
-// Two stray quotes in one column, such as ditto marks, are valid CSV for a single cell that takes
-// in all that's between them. That's at least a line break and one row's three numbers.
+// Two stray quotes in one column are valid CSV for a single cell that takes in all that's between
+// them. That's at least a line break and one row's worth of cells.
 fn hides_a_row(cell: Str) -> Bool {
-  cell.has('\n')
-    and cell.split_in(separators).filter(part => unicode.trim(part).to_float() is not none).size
-      >= 3
+  cell.has('\n') and (has_three_numbers(cell) or is_between_ditto_marks(cell))
+}
+
+fn has_three_numbers(cell: Str) -> Bool {
+  cell.split_in(separators).filter(part => unicode.trim(part).to_float() is not none).size >= 3
+}
+
+// A ditto mark is a cell by itself, so there's a separator on its inner side. This finds a row
+// whose numbers are mistyped or missing.
+fn is_between_ditto_marks(cell: Str) -> Bool {
+  parts = cell.split_in(separators).list()
+  cell.count(",") >= 4 and parts[0].is_blank() and parts[parts.size - 1].is_blank()
 }
 
 fn number(cell: Str, line: Size, column: Column) -> F64 {

@@ -266,6 +266,6 @@ test "a pair of ditto marks is refused, whatever their rows hold" (seed: u64) {
 }
 
 test "a note may have several lines, or several numbers" {
-  note = each("torn\nat one edge, twice", "15,15,14,16", "widths\n15,14")
+  note = each("torn\nat one edge, twice", "15,15,14,16", "widths\n15,14", "\ntorn, brown\n")
   expect read("chamber,celsius,days,value,note\nA,80,0,1,\"{note}\"\n").size == 1
 }
