@@ -25,6 +25,12 @@ test "a no-break space doesn't make a second chamber" {
   expect complaint("{header}\u{a0},90,0,100\n") == "line 2: chamber has to be a name"
 }
 
+test "nor does any other difference that can't be seen" {
+  pasted = each("Öfen\u{a0}2", "Öfen 2\u{200b}", "O\u{308}fen 2")
+  chambers = read("{header}Öfen 2,90,0,100\n{pasted},90,5,70\n")
+  expect chambers.map(chamber => chamber.samples.size) == [2]
+}
+
 test "a bad cell is refused, with its line" {
   expect complaint("{header}A,80,0,1\n\n ,80,0,1") == "line 4: chamber has to be a name"
   expect complaint("{header}A,{each("-273.15", "80C", "")},0,1")
