@@ -82,6 +82,8 @@ const ovens: List<(Text, F64)> = [
   ("hot, dry", 90),
   ("\"B\"", 0),
   ("Öfchen", 62.25),
+  ("Ofchen", 62.25),
+  ("A2", 40),
   ("#7", 70),
   ("chamber", 105),
   ("80", 60),
@@ -96,6 +98,23 @@ fn spelled(number: F64, edit rng: random.Rng) -> Text {
   sign = if number < 0.0 { "-" } else { one_of(["", "+", "0"], edit rng) }
   size = number.abs()
   sign + one_of(["{size}", size.to_fixed(4), "{size * 100.0}e-2", "{size}E+0"], edit rng)
+}
+
+// One of many ways to write a name that all look the same.
+fn lookalike(name: Str, edit rng: random.Rng) -> Text {
+  unseen = ["\u{200b}", "\u{ad}", "\u{200e}", "\u{2060}", "\u{feff}"]
+  var text = ""
+  for char in name.chars {
+    text.add(match char {
+      ' ' => one_of([" ", "\u{a0}", "\u{202f}", "\u{2009}"], edit rng)
+      'Ö' => one_of(["Ö", "O\u{308}"], edit rng)
+      else => "{char}"
+    })
+
+    if rng.below(8) == 0 { text.add(one_of(unseen, edit rng)) }
+  }
+
+  text
 }
 
 // A cell with or without spaces around it, which is quoted if it has to be, and sometimes if not.
@@ -153,7 +172,7 @@ fn MessyFile.add_good_rows(edit self, edit rng: random.Rng) -> List<Chamber> {
     sample = Sample { days: F64(rng.below(most)) / 4.0, value: F64(1 + rng.below(most)) / 4.0 }
     numbers =
       [celsius, F64(sample.days), F64(sample.value)].map(number => spelled(number, edit rng))
-    _ = @add_row([name] + numbers, edit rng)
+    _ = @add_row([lookalike(name, edit rng)] + numbers, edit rng)
 
     match chambers.find_where(chamber => chamber.name == name) {
       some(index) => chambers[index].samples.push(sample)
