@@ -44,7 +44,7 @@
 - `--confidence` is from 50 to below 100, and `--loss` is above 0 and below 100. A year is 365.25 days.
 - The file is UTF-8, with commas and decimal points. Columns may be in any order and any case. Other
   columns, empty rows and spaces around a cell, no-break ones too, are ignored. Chambers' names are
-  case-sensitive.
+  case-sensitive, but invisible characters, the kind of space and how an accent is stored don't count.
 - A quoted cell that has a line break is refused with its line if it has three or more numbers between
   commas or line breaks, or if it has four or more commas and both begins and ends with a comma or a
   line break. That's what a pair of stray quotes, such as ditto marks, makes of a row.

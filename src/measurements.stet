@@ -136,7 +136,7 @@ fn add_row(edit chambers: Map<Text, Chamber>, row: [Text], layout: Layout, line:
   // Spreadsheets export an empty row as a line of commas.
   if row.all(cell => cell.is_blank()) { return }
 
-  name = unicode.trim(row[layout.chamber])
+  name = visible_name(row[layout.chamber])
   if name.is_empty() { fail Problem.bad_cell(line, :chamber) }
   celsius = Celsius.of(number(row[layout.celsius], line, :celsius))
     else fail Problem.bad_cell(line, :celsius)
@@ -146,6 +146,19 @@ fn add_row(edit chambers: Map<Text, Chamber>, row: [Text], layout: Layout, line:
   edit chamber = chambers.get_or_insert(name, Chamber { name, celsius })
   if chamber.celsius != celsius { fail Problem.changed_temperature(line, name) }
   chamber.samples.push(Sample { days, value })
+}
+
+// Pasted text can differ in ways that nobody can see, and those mustn't make a second chamber.
+fn visible_name(cell: Str) -> Text {
+  if cell.bytes.is_ascii() { return unicode.trim(cell) }
+
+  var visible = ""
+  for char in cell.chars {
+    if unicode.is_default_ignorable(char) { continue }
+    visible.push_char(if char.is_space() and Int(char) > 127 { ' ' } else { char })
+  }
+
+  unicode.nfc(unicode.trim(visible))
 }
 
 const separators = ascii_set(",\n")

@@ -35,7 +35,7 @@ spec fn is_empty_row(row: Row) -> Bool {
 spec fn is_for(name: Str, row: Row, layout: Layout) -> Bool {
   row.size == layout.width
     and not is_empty_row(row)
-    and unicode.trim(text_of(row[layout.chamber])) == name
+    and visible_name(text_of(row[layout.chamber])) == name
 }
 
 spec fn number_in(cell: [u8]) -> F64? { unicode.trim(text_of(cell)).to_float() }
@@ -52,7 +52,7 @@ spec fn is_measurement(row: Row, layout: Layout, celsius: F64, sample: Sample) -
 
 spec fn is_good_cell(row: Row, layout: Layout, column: Column) -> Bool {
   row.size == layout.width and match column {
-    :chamber => unicode.trim(text_of(row[layout.chamber])) != ""
+    :chamber => visible_name(text_of(row[layout.chamber])) != ""
     :celsius =>
       number_in(row[layout.celsius]) is some(celsius) and celsius > -273.15 and celsius.is_finite()
     :days => number_in(row[layout.days]) is some(days) and days >= 0.0
@@ -67,7 +67,7 @@ spec fn is_acceptable(row: Row, layout: Layout, earlier: Map<Text, Chamber>) -> 
     and is_good_cell(row, layout, :celsius)
     and is_good_cell(row, layout, :days)
     and is_good_cell(row, layout, :value)
-    and if earlier.get(unicode.trim(text_of(row[layout.chamber]))) is some(chamber) {
+    and if earlier.get(visible_name(text_of(row[layout.chamber]))) is some(chamber) {
       says(row, layout.celsius, chamber.celsius)
     }
 }
@@ -147,7 +147,7 @@ proof fn row_has_a_chamber(chambers: Map<Text, Chamber>, rows: [Row], layout: La
     or any chamber in chambers.values() { is_for(chamber.name, rows[index], layout) }
 
   if not is_empty_row(rows[index]) {
-    name = unicode.trim(text_of(rows[index][layout.chamber]))
+    name = visible_name(text_of(rows[index][layout.chamber]))
     prove rows_for(name, rows, layout).size > 0
   }
 }
