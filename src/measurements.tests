@@ -14,6 +14,11 @@ test "reads a spreadsheet's export" {
   expect read(text) == [Chamber { name: "hot, dry", celsius: 90, samples }]
 }
 
+test "an empty row is ignored, wherever it is and however many cells it has" {
+  empty = each(" \n", ",,\n", ",,,\n")
+  expect read("{empty}{header}A,80,0,1\n{empty}") == read("{header}A,80,0,1\n")
+}
+
 test "columns that are ignored may share a heading" {
   text = "chamber, celsius, days, value,{each(" , ", "note,note", "note,Note")}\nA,80,0,1,,\n"
   expect read(text) == [Chamber { name: "A", celsius: 80, samples: [Sample { days: 0, value: 1 }] }]
