@@ -144,6 +144,7 @@ fn MessyFile.new(edit rng: random.Rng) -> MessyFile {
     none => one_of(["", "value {index}"], edit rng)
   })
 
+  file.add_empty_rows(edit rng)
   file.add_line(headings, edit rng)
   file
 }
@@ -153,10 +154,16 @@ fn MessyFile.add_line(edit self, cells: [Text], edit rng: random.Rng) {
   @text.add(one_of(["\n", "\r\n"], edit rng))
 }
 
-// Adds a row, perhaps after some empty ones, and returns its line. `cells` go by `Column`'s order.
-fn MessyFile.add_row(edit self, cells: [Text], edit rng: random.Rng) -> Int {
+// Adds none, as often as not.
+fn MessyFile.add_empty_rows(edit self, edit rng: random.Rng) {
   if rng.below(5) == 0 { @text.add(one_of(["\n", "\r\n\n"], edit rng)) }
   if rng.below(5) == 0 { @add_line(List<Text>.filled(@layout.size, ""), edit rng) }
+  if rng.below(5) == 0 { @add_line(List<Text>.filled(1 + rng.below(8), ""), edit rng) }
+}
+
+// Adds a row, perhaps after some empty ones, and returns its line. `cells` go by `Column`'s order.
+fn MessyFile.add_row(edit self, cells: [Text], edit rng: random.Rng) -> Int {
+  @add_empty_rows(edit rng)
 
   line = @text.count("\n") + 1
   row = @layout.map(place => match place {
