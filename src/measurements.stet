@@ -56,17 +56,27 @@ fn read_rows(text: Str) -> List<Chamber> {
 
   spec table = csv.table_of(csv.without_bom(text, true), ',')
   var reader = csv.reader(text, ',')
-  if not reader.next() { fail Problem.missing_column(:chamber) }
-  prove table.size > 0 and reader.row == table[0]
+  spec var done = 0
+  loop {
+    invariant reader.separator_byte() == ',' and not reader.is_exact()
+    invariant 0 <= done <= table.size and csv.table_of(reader.remaining(), ',') == table[done..]
+    invariant every row in table[..done] { is_empty_row(row) }
+
+    if not reader.next() { fail Problem.missing_column(:chamber) }
+    prove done < table.size and reader.row == table[done]
+    spec done += 1
+    if not is_empty(reader.row) { break }
+  }
+
   layout = layout_of(reader.row, reader.line)
 
-  spec var done = 1
+  spec first = done
   var chambers = Map<Text, Chamber>()
   while reader.next() {
     invariant reader.separator_byte() == ',' and not reader.is_exact()
-    invariant 1 <= done <= table.size and csv.table_of(reader.remaining(), ',') == table[done..]
-    invariant every row in table[1..done] { row.size == layout.width }
-    invariant is_grouping(chambers, table[1..done], layout)
+    invariant first <= done <= table.size and csv.table_of(reader.remaining(), ',') == table[done..]
+    invariant every row in table[first..done] { is_empty_row(row) or row.size == layout.width }
+    invariant is_grouping(chambers, table[first..done], layout)
 
     prove done < table.size and reader.row == table[done]
     add_row(edit chambers, reader.row, layout, reader.line)
@@ -74,9 +84,13 @@ fn read_rows(text: Str) -> List<Chamber> {
   }
 
   prove done == table.size
-  proof values_are_the_chambers(chambers, table[1..], layout)
+  proof values_are_the_chambers(chambers, table[first..], layout)
+  prove has_header_at(chambers.values(), table, first - 1)
   chambers.values()
 }
+
+// Spreadsheets export an empty row as a line of commas.
+fn is_empty(row: [Text]) -> Bool { row.all(cell => cell.is_blank()) }
 
 // Where each column is in a row, and how many cells a row has.
 data Layout { chamber: Size, celsius: Size, days: Size, value: Size, width: Size }
@@ -127,14 +141,12 @@ fn add_row(edit chambers: Map<Text, Chamber>, row: [Text], layout: Layout, line:
     }
   }
 
+  if is_empty(row) { return }
   if row.size != layout.width {
     fail Problem.not_csv(csv.ParseError { line, kind: :wrong_cell_count })
   }
 
   if row.any(cell => hides_a_row(cell)) { fail Problem.stray_quote(line) }
-
-  // Spreadsheets export an empty row as a line of commas.
-  if row.all(cell => cell.is_blank()) { return }
 
   name = visible_name(row[layout.chamber])
   if name.is_empty() { fail Problem.bad_cell(line, :chamber) }

@@ -61,8 +61,8 @@ spec fn is_good_cell(row: Row, layout: Layout, column: Column) -> Bool {
 }
 
 spec fn is_acceptable(row: Row, layout: Layout, earlier: Map<Text, Chamber>) -> Bool {
-  if row.size != layout.width or any cell in row { hides_a_row(text_of(cell)) } { return false }
   if is_empty_row(row) { return true }
+  if row.size != layout.width or any cell in row { hides_a_row(text_of(cell)) } { return false }
   is_good_cell(row, layout, :chamber)
     and is_good_cell(row, layout, :celsius)
     and is_good_cell(row, layout, :days)
@@ -119,13 +119,21 @@ spec fn are_chambers_of(chambers: [Chamber], rows: [Row], layout: Layout) -> Boo
 
 spec fn is_read_from(chambers: [Chamber], file: [u8]) -> Bool {
   table = csv.table_of(csv.without_bom(file, true), ',')
-  table.size > 0 and any layout: Layout {
-    is_layout_of(layout, table[0]) and are_chambers_of(chambers, table[1..], layout)
-  }
+  any header in 0..table.size { has_header_at(chambers, table, header) }
+}
+
+// True if only empty rows come before that one, and the chambers are those of the rows after it.
+spec fn has_header_at(chambers: [Chamber], table: [Row], header: Int) -> Bool {
+  0 <= header < table.size
+    and (every row in table[..header] { is_empty_row(row) })
+    and any layout: Layout {
+      is_layout_of(layout, table[header]) and are_chambers_of(chambers, table[header + 1..], layout)
+    }
 }
 
 proof fn values_are_the_chambers(chambers: Map<Text, Chamber>, rows: [Row], layout: Layout) {
-  require is_grouping(chambers, rows, layout), every row in rows { row.size == layout.width }
+  require is_grouping(chambers, rows, layout),
+    every row in rows { is_empty_row(row) or row.size == layout.width }
 
   claim are_chambers_of(chambers.values(), rows, layout)
 
@@ -141,7 +149,7 @@ proof fn values_are_the_chambers(chambers: Map<Text, Chamber>, rows: [Row], layo
 proof fn row_has_a_chamber(chambers: Map<Text, Chamber>, rows: [Row], layout: Layout, index: Int) {
   require is_grouping(chambers, rows, layout),
     0 <= index < rows.size,
-    rows[index].size == layout.width
+    is_empty_row(rows[index]) or rows[index].size == layout.width
 
   claim is_empty_row(rows[index])
     or any chamber in chambers.values() { is_for(chamber.name, rows[index], layout) }
