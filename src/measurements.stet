@@ -58,7 +58,6 @@ fn read_rows(text: Str) -> List<Chamber> {
   var reader = csv.reader(text, ',')
   spec var done = 0
   loop {
-    invariant reader.separator_byte() == ',' and not reader.is_exact()
     invariant 0 <= done <= table.size and csv.table_of(reader.remaining(), ',') == table[done..]
     invariant every row in table[..done] { is_empty_row(row) }
 
