@@ -1,11 +1,22 @@
 # Notes
 
 ## Open questions about the spec
+Each of these is left as it is, since a cure would change reports or rules that the owner has accepted.
 - **Rule 3 is false today in a fourth case: should the method change, or the rule?** Where chambers
   disagree and their rates' errors are very unequal, as when all run for the same time, the intervals
-  are a little too narrow, with no warning. In one such design the 95% interval holds the life at
-  20 °C in 93% of studies, and at 110 °C in 88% (README.md has more). A wider method would change
-  the reports that the owner has accepted, so the method and the rule both stand for now.
+  are too narrow, with no warning. The 95% interval holds the life at 20 °C in 93% of studies in one
+  such design, and in 88% in another (README.md has both).
+- **Rule 4 holds only for first-order decay: should there be another model, or a warning of curved
+  data?** Take a property whose reciprocal rises steadily, as degree of polymerization usually does.
+  Aged for 30 days at 70, 80 and 90 °C, a 202-year paper typically gets 42 years. A quarter of the
+  intervals miss, and most reports have no warning. Aging every chamber to the same loss avoids it.
+- **Should repeated rows get a warning, and should the scatter be at least the readings' rounding?**
+  Once any chamber has three different readings, copies count as samples. One file of two chambers,
+  with its rows pasted twice, goes from "32.7 to 190" years to "62.2 to 99.6". Rounded readings that
+  happen to fit exactly, as 100, 90, 81 beside 100, 70, give "67.2 to 67.3".
+- **Should a chamber that's clear of the scatter always keep its weight?** One whose error is over 25%
+  is named in a warning, and can have almost no say if it's far above the line. Room controls that
+  lose 5% in 80 days, with a 28% error, can be told that it takes 9 years.
 
 ## Rules that must always hold
 1. I get no lifetime from data at a single temperature, however many chambers supplied it.
