@@ -275,3 +275,47 @@ test "a repeated row doesn't pass for a measure of the scatter" with scenarios {
     expect report == run_on(before_and_after).stdout.replace("50        2", "50        3")
   })
 }
+
+// A simulated 202-year paper, in ovens that differ by 5%.
+test "precise samples in chambers that line up by luck don't look surer than the ovens allow"
+    with scenarios {
+  rows = "A,50,0,100.2\nA,50,30,99.1\nA,50,60,97.8\nA,50,90,97.3\n"
+    + "B,80,0,99.8\nB,80,30,74.5\nB,80,60,55.4\nB,80,90,41.6\n"
+    + "C,90,0,100.3\nC,90,30,44.5\nC,90,60,19.8\nC,90,90,8.9\n"
+  expected = """
+    Shelf life at 20 °C, until 50% is lost:
+      339 years (95% interval: 154 to 742)
+
+    Activation energy: 107.1 kJ/mol (95% interval: 96.48 to 117.8)
+    ln A: 31.86 for A per day (95% interval: 28.27 to 35.46)
+    Correlation of slope and intercept: -0.99969
+
+    Chamber  °C  Samples  Rate per day  Std. error
+    A        50        4      0.000338       15.8%
+    B        80        4       0.00974        0.5%
+    C        90        4        0.0269        0.2%
+
+    """
+  with_tool(() => { expect run_on(rows) == CommandResult { stdout: expected } })
+}
+
+test "nor do rounded readings that happen to fit exactly" with scenarios {
+  expected = """
+    Shelf life at 20 °C, until 50% is lost:
+      67.3 years (95% interval: 2.57 to 1760)
+    Warning: two chambers always fit a line, so the intervals assume that chambers differ by only 5%.
+
+    Activation energy: 99.08 kJ/mol (95% interval: 52.53 to 145.7)
+    ln A: 30.17 for A per day (95% interval: 14.3 to 46.05)
+    Correlation of slope and intercept: -0.99960
+
+    Chamber  °C  Samples  Rate per day  Std. error
+    A        70        3        0.0105        0.0%
+    B        90        2        0.0713        0.0%
+
+    """
+  with_tool(() => {
+    expect run_on("A,70,0,100\nA,70,10,90\nA,70,20,81\nB,90,0,100\nB,90,5,70\n")
+      == CommandResult { stdout: expected }
+  })
+}
