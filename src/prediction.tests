@@ -1,5 +1,8 @@
+import math
 import random
-import ./helpers { chamber_of, exact_chamber, noisy_chamber, true_rate }
+import ./helpers {
+  chamber_of, exact_chamber, noisy_chamber, true_rate, varied_question, varied_study,
+}
 import ./measurements { Chamber }
 
 type Energy = Int where 1 <= it <= 200
@@ -67,6 +70,51 @@ test "the colder the shelf, the wider the interval" (wobbles: [i8; 4]) {
   }
 }
 
+// The standard errors of a line through log rates whose only doubt is that chambers differ by 5%.
+data OvenDoubt { count: F64, mean_x: F64, spread: F64 }
+
+fn oven_doubt(chambers: [Chamber]) -> OvenDoubt {
+  xs = chambers.map(chamber => 1.0 / (chamber.celsius + 273.15))
+  count = F64(xs.size)
+  mean_x = math.sum_of(xs, x => x) / count
+  OvenDoubt { count, mean_x, spread: math.sum_of(xs, x => (x - mean_x).powi(2)) }
+}
+
+fn OvenDoubt.of_slope(self) -> F64 { 0.05 / @spread.sqrt() }
+
+fn OvenDoubt.of_height_at(self, x: F64) -> F64 {
+  0.05 * (1.0 / @count + (x - @mean_x).powi(2) / @spread).sqrt()
+}
+
+// This is about the harm, and needs only the ovens' temperatures. Half the studies have their
+// samples replaced by exact ones, which line up as well as any luck could.
+test "where scatter shows, no interval is narrower than ovens that differ by 5% call for" (
+  seed: u64,
+) {
+  var rng = random.new(seed), answered = 0
+  while answered < 10 {
+    var chambers = varied_study(edit rng)
+    if rng.below(2) == 0 {
+      chambers =
+        chambers.map(drawn => { exact_chamber(drawn.celsius, true_rate(100, drawn.celsius)) })
+    }
+
+    freedom = chambers.sum(chamber => chamber.samples.size - 2)
+    if freedom == 0 { continue }
+    asked = varied_question(edit rng)
+    fit = arrhenius.fit(chambers) catch Refusal(_) { continue }
+    found = predict(fit, asked.shelf, asked.loss, asked.confidence) catch Refusal(_) { continue }
+    answered += 1
+
+    doubt = oven_doubt(chambers)
+    widths = 2.0 * student.critical_value(asked.confidence, freedom) * (1.0 - 1e-9)
+    expect (found.years.high / found.years.low).ln()
+      >= widths * doubt.of_height_at(1.0 / (asked.shelf + 273.15))
+    expect found.energy.high - found.energy.low >= widths * doubt.of_slope() * 0.008314462618
+    expect found.log_factor.high - found.log_factor.low >= widths * doubt.of_height_at(0)
+  }
+}
+
 test "a life that no float can hold is refused" {
   chambers = [scattered_chamber(70, 0.01), scattered_chamber(90, 0.06)]
   expect predict(arrhenius.fit(chambers), -273, 50, 95) fails :unbounded_life
@@ -88,6 +136,7 @@ table Study        | ovens: [F64]                   | samples: Int | days: F64? 
   same_duration    | [60.0, 70.0, 80.0, 90.0]       | 8            | 40.0       | 0.02         | 0.05
   one_barely_aged  | [50.0, 70.0, 80.0, 90.0]       | 6            | 30.0       | 0.03         | 0.0
   unequal_errors   | [60.0, 70.0, 80.0, 90.0]       | 8            | 90.0       | 0.01         | 0.05
+  precise_three    | [50.0, 80.0, 90.0]             | 8            | 90.0       | 0.005        | 0.05
 }
 
 fn simulated_chamber(study: Study, celsius: F64, edit rng: random.Rng) -> Chamber {
@@ -118,7 +167,7 @@ test "one oven with room controls seldom gets a life, since it would be wrong" {
 // chamber that has barely aged often seems to gain, and then the study is refused.
 test "a 95% interval holds the true life in 95% of studies or more, but not in all" {
   set_time_limit(120s)
-  study = each(Study.all.filter(study => study != :unequal_errors))  // That has its own test below.
+  study = each(Study.all)
   true_years = F64(2).ln() / true_rate(100, 20) / 365.25
 
   var rng = random.new(1), predicted = 0, held = 0
@@ -174,7 +223,7 @@ fn coverage_of(study: Study, confidence: Confidence) -> Coverage {
 // that shows, the interval should be no wider than it needs to be, either.
 test "each interval holds its truth as often as it says, at any level and for any shelf" {
   set_time_limit(120s)
-  study = each(Study.all.filter(study => study is not :same_duration | :unequal_errors))
+  study = each(Study.all)
   confidence = each(50.0, 80.0, 95.0, 99.0)
 
   coverage = coverage_of(study, confidence)
@@ -190,18 +239,4 @@ test "each interval holds its truth as often as it says, at any level and for an
     expect share >= level - allowed
     if study is :two_chambers | :few_samples | :before_and_after { expect share <= level + allowed }
   }
-}
-
-// These fall short of rule 3 in NOTES.md, which has an open question about them. Their chambers
-// disagree, and have very unequal errors. The floors only keep that from getting worse unnoticed.
-test "chambers that all run for the same time miss a little too often, and no more" {
-  set_time_limit(120s)
-  study = each(Study.same_duration, :unequal_errors)
-  (confidence, cold_floor, floor) =
-    each((80.0, 0.74, 0.68), (95.0, 0.905, 0.845), (99.0, 0.975, 0.94))
-
-  coverage = coverage_of(study, confidence)
-  expect coverage.answered >= 1960
-  expect coverage.lives[..2].all(share => share >= cold_floor)
-  expect coverage.shares().all(share => share >= floor)
 }
