@@ -2,18 +2,12 @@
 
 ## Open questions about the spec
 Each of these is left as it is, since a cure would change reports or rules that the owner has accepted.
-- **Rule 3 is false today in a fourth case: should the method change, or the rule?** Where chambers
-  disagree and their rates' errors are very unequal, as when all run for the same time, the intervals
-  are too narrow, with no warning. The 95% interval holds the life at 20 °C in 93% of studies in one
-  such design, and in 88% in another (README.md has both).
 - **Rule 4 holds only for first-order decay: should there be another model, or a warning of curved
   data?** Take a property whose reciprocal rises steadily, as degree of polymerization usually does.
   Aged for 30 days at 70, 80 and 90 °C, a 202-year paper typically gets 42 years. A quarter of the
   intervals miss, and most reports have no warning. Aging every chamber to the same loss avoids it.
-- **Should repeated rows get a warning, and should the scatter be at least the readings' rounding?**
-  Once any chamber has three different readings, copies count as samples. One file of two chambers,
-  with its rows pasted twice, goes from "32.7 to 190" years to "62.2 to 99.6". Rounded readings that
-  happen to fit exactly, as 100, 90, 81 beside 100, 70, give "67.2 to 67.3".
+- **Should repeated rows get a warning?** Once any chamber has three different readings, copies count
+  as samples, and narrow the intervals.
 - **Should a chamber that's clear of the scatter always keep its weight?** One whose error is over 25%
   is named in a warning, and can have almost no say if it's far above the line. Room controls that
   lose 5% in 80 days, with a 28% error, can be told that it takes 9 years.
@@ -23,8 +17,9 @@ Each of these is left as it is, since a cure would change reports or rules that 
 2. I get no lifetime from a fit whose activation energy is zero or negative.
 3. A distant extrapolation never looks surer than it is: the interval carries the uncertainty of
    the slope, of the intercept and their correlation, and holds the truth as often as it says,
-   with three exceptions. It can miss more often with only two chambers, with a chamber that has
-   barely aged, and with two measurements in each chamber.
+   with four exceptions. It can miss more often with only two chambers, with a chamber that has
+   barely aged, and with two measurements in each chamber. And where chambers differ by 15% or more,
+   a hot shelf can miss a little too often (7% at 110 °C in my simulations).
 4. If my paper follows the Arrhenius law, I get its true activation energy and lifetime.
 5. None of my measurements is skipped or misread silently. A bad one is refused, with its line.
 6. I never see an infinity, a NaN or a backward interval in place of an answer.
@@ -32,6 +27,8 @@ Each of these is left as it is, since a cure would change reports or rules that 
    different temperatures. If it is, I'm not refused as scatter, and every chamber stays in the fit.
 8. Where they can't show it, with two measurements in every chamber, I'm told so right under the
    lifetime, before any other warning.
+9. Where my measurements show their scatter, no interval is narrower than chambers that differ by 5%
+   call for.
 
 ## Other rules that a user would notice
 - A chamber that shows no decay refuses the whole file, and is named. It's never dropped silently.

@@ -53,7 +53,7 @@ pub fn fit(chambers: [Chamber]) -> Fit {
   if measured.freedom == 0 and chamber_freedom == 0 { fail Refusal.nothing_to_spare }
 
   points = points_of(measured.rates)
-  line = line_through(points, chamber_variance(points))
+  line = line_through(points, max(chamber_variance(points), least_chamber_variance))
   if not (decay.is_falling(line) and energy_of(line) > 0.0) { fail Refusal.energy_not_positive }
   Fit { line, rates: measured.rates, sample_freedom: measured.freedom, chamber_freedom }
 }
@@ -82,6 +82,10 @@ fn point_of(rate: Rate) -> Point {
     weight: rate.relative_error.powi(-2),
   }
 }
+
+// Half a degree moves an oven's rate by about 5%, however precise its samples are. So chambers are
+// taken to differ by at least that much, even if there are only two, or they line up by luck.
+const least_chamber_variance = 0.05 * 0.05
 
 // Chambers differ in ways that their own samples can't show, such as humidity. This is Paule and
 // Mandel's estimate of the variance that adds: the least that brings the misfit down to what chance

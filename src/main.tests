@@ -23,8 +23,8 @@ test "the example in the README" with scenarios {
     Shelf life at 20 °C, until 50% is lost:
       216 years (95% interval: 144 to 322)
 
-    Activation energy: 103.8 kJ/mol (95% interval: 97.65 to 109.9)
-    ln A: 30.93 for A per day (95% interval: 28.81 to 33.05)
+    Activation energy: 103.8 kJ/mol (95% interval: 97.63 to 109.9)
+    ln A: 30.93 for A per day (95% interval: 28.8 to 33.05)
     Correlation of slope and intercept: -0.99948
 
     Chamber  °C  Samples  Rate per day  Std. error
@@ -37,7 +37,7 @@ test "the example in the README" with scenarios {
   with_tool(() => {
     expect run_command("tensile.csv --shelf 20 --loss 50") == CommandResult { stdout: expected }
     expect run_command("tensile.csv --shelf 20 --loss 50 --confidence 99").stdout
-      .contains("216 years (99% interval: 86 to 541)")
+      .contains("216 years (99% interval: 85.7 to 543)")
     expect run_command("tensile.csv --shelf -18 --loss 10").stdout
       .starts_with("Shelf life at -18 °C, until 10% is lost:\n")
   })
@@ -127,7 +127,7 @@ test "warnings come right under the lifetime" with scenarios {
   with_tool(() => {
     lines = run_on("A,70,0,100\nA,70,10,90\nA,70,20,82\nB,90,0,100\nB,90,5,70\n").stdout.lines()
     expect lines[2]
-      == "Warning: two chambers always fit a line, so the intervals cover only the samples' scatter."
+      == "Warning: two chambers always fit a line, so the intervals assume that chambers differ by only 5%."
   })
 }
 
@@ -156,12 +156,12 @@ test "controls that only wobble aren't a second temperature" with scenarios {
 test "decay has to be clear at the confidence that's asked for" with scenarios {
   expected = """
     Shelf life at 20 °C, until 50% is lost:
-      198 years (95% interval: 39.2 to 994)
-    Warning: two chambers always fit a line, so the intervals cover only the samples' scatter.
+      198 years (95% interval: 37.5 to 1040)
+    Warning: two chambers always fit a line, so the intervals assume that chambers differ by only 5%.
 
-    Activation energy: 99.67 kJ/mol (95% interval: 79.21 to 120.2)
-    ln A: 29.34 for A per day (95% interval: 22.56 to 36.12)
-    Correlation of slope and intercept: -0.99999
+    Activation energy: 99.67 kJ/mol (95% interval: 78.41 to 121)
+    ln A: 29.34 for A per day (95% interval: 22.27 to 36.41)
+    Correlation of slope and intercept: -0.99985
 
     Chamber  °C  Samples  Rate per day  Std. error
     cool     60        5        0.0013       24.9%
@@ -178,12 +178,12 @@ test "decay has to be clear at the confidence that's asked for" with scenarios {
 test "an unclear chamber stays in the fit if two temperatures are clear" with scenarios {
   expected = """
     Shelf life at 20 °C, until 50% is lost:
-      180 years (95% interval: 93.2 to 347)
+      179 years (95% interval: 37.6 to 853)
     Warning: chamber room has aged little beyond the scatter, so the intervals are approximate.
 
-    Activation energy: 98.48 kJ/mol (95% interval: 90.04 to 107)
-    ln A: 28.94 for A per day (95% interval: 26.14 to 31.75)
-    Correlation of slope and intercept: -0.99995
+    Activation energy: 98.42 kJ/mol (95% interval: 77.65 to 119.2)
+    ln A: 28.93 for A per day (95% interval: 21.95 to 35.9)
+    Correlation of slope and intercept: -0.99990
 
     Chamber  °C  Samples  Rate per day  Std. error
     room     23        5      0.000321       91.7%
@@ -199,12 +199,12 @@ test "an unclear chamber stays in the fit if two temperatures are clear" with sc
 test "one clear chamber is enough for its temperature" with scenarios {
   expected = """
     Shelf life at 20 °C, until 50% is lost:
-      180 years (95% interval: 85.9 to 379)
+      181 years (95% interval: 28.6 to 1150)
     Warning: chamber brief has aged little beyond the scatter, so the intervals are approximate.
 
-    Activation energy: 98.5 kJ/mol (95% interval: 88.98 to 108.1)
-    ln A: 28.95 for A per day (95% interval: 25.78 to 32.12)
-    Correlation of slope and intercept: -0.99995
+    Activation energy: 98.55 kJ/mol (95% interval: 74.01 to 123.1)
+    ln A: 28.97 for A per day (95% interval: 20.73 to 37.2)
+    Correlation of slope and intercept: -0.99990
 
     Chamber  °C  Samples  Rate per day  Std. error
     brief    80        3       0.00753      124.1%

@@ -87,10 +87,10 @@ fn arrhenius_line(chambers: [Chamber]) -> Textbook {
   })
 
   freedom = F64(chambers.size - 2)
-  if freedom == 0.0 or solve(readings).misfit <= freedom { return solve(readings) }
+  if freedom == 0.0 { return solve(readings, 0.0025) }
 
-  // Paule and Mandel's variance, found one decimal digit at a time.
-  var added = 0.0
+  // Paule and Mandel's variance, found one decimal digit at a time, but no less than 0.0025.
+  var added = 0.0025
   for power in reverse -20..6 {
     step = F64(10).powi(power)
     for _ in 0..9 {

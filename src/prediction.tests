@@ -37,7 +37,7 @@ fn log_margin(chambers: [Chamber], shelf: F64) -> F64 {
 test "with two chambers, the margin is that of their two rates" (shelf: Shelf) {
   x = 1.0 / (F64(shelf) + 273.15)
   share = (x - 1.0 / 343.15) / (1.0 / 363.15 - 1.0 / 343.15)
-  rate_variance = 0.0006 / 0.5
+  rate_variance = 0.0006 / 0.5 + 0.0025
   variance = rate_variance * (share * share + (1.0 - share) * (1.0 - share))
 
   chambers = [scattered_chamber(70, 0.01), scattered_chamber(90, 0.06)]
@@ -54,9 +54,9 @@ test "chambers that disagree are judged on their own few degrees of freedom" {
   expect log_margin(chambers, 80).is_near(12.7062 * 0.1, 1e-4)
 }
 
-test "chambers that line up by luck keep their samples' doubt" {
+test "chambers that line up by luck keep their samples' doubt, and the ovens'" {
   chambers = [80.0, 80.0, 90.0].map(oven => scattered_chamber(oven, true_rate(100, oven)))
-  expect log_margin(chambers, 90).is_near(3.182446 * F64(0.0006 / 0.5).sqrt(), 1e-6)
+  expect log_margin(chambers, 90).is_near(3.182446 * F64(0.0006 / 0.5 + 0.0025).sqrt(), 1e-6)
 }
 
 test "the colder the shelf, the wider the interval" (wobbles: [i8; 4]) {
@@ -129,6 +129,7 @@ test "a life that no float can hold is refused" {
 table Study        | ovens: [F64]                   | samples: Int | days: F64? | scatter: F64 | chamber_scatter: F64 {
   two_chambers     | [70.0, 90.0]                   | 6            | none       | 0.03         | 0.0
   few_samples      | [70.0, 90.0]                   | 3            | none       | 0.03         | 0.0
+  uneven_two       | [70.0, 90.0]                   | 30           | none       | 0.03         | 0.05
   three_chambers   | [70.0, 80.0, 90.0]             | 6            | none       | 0.03         | 0.0
   uneven_three     | [70.0, 80.0, 90.0]             | 12           | none       | 0.01         | 0.1
   uneven_five      | [50.0, 60.0, 70.0, 80.0, 90.0] | 6            | none       | 0.03         | 0.1
@@ -220,7 +221,8 @@ fn coverage_of(study: Study, confidence: Confidence) -> Coverage {
 }
 
 // The test allows three times what chance would move a share by. Where one kind of scatter is all
-// that shows, the interval should be no wider than it needs to be, either.
+// that shows, and any 5% that's assumed is true, the interval should be no wider than it needs to
+// be, either.
 test "each interval holds its truth as often as it says, at any level and for any shelf" {
   set_time_limit(120s)
   study = each(Study.all)
@@ -237,6 +239,6 @@ test "each interval holds its truth as often as it says, at any level and for an
   allowed = 3.0 * (level * (1.0 - level) / F64(coverage.answered)).sqrt()
   for share in coverage.shares() {
     expect share >= level - allowed
-    if study is :two_chambers | :few_samples | :before_and_after { expect share <= level + allowed }
+    if study is :uneven_two | :before_and_after { expect share <= level + allowed }
   }
 }

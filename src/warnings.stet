@@ -15,7 +15,7 @@ pub fn Warning.message(self) -> Text {
     :scatter_unseen => "with two measurements in each chamber, scatter can pass for decay, "
       + "so the intervals are approximate"
     :two_chambers =>
-      "two chambers always fit a line, so the intervals cover only the samples' scatter"
+      "two chambers always fit a line, so the intervals assume that chambers differ by only 5%"
     :barely_aged(chamber) =>
       "chamber {chamber} has aged little beyond the scatter, so the intervals are approximate"
     :energy_may_be_zero =>
