@@ -319,3 +319,45 @@ test "nor do rounded readings that happen to fit exactly" with scenarios {
       == CommandResult { stdout: expected }
   })
 }
+
+// The room's samples lost 5% in 80 days, with an error of 32%. At 99%, that could be a wobble.
+test "room controls that contradict the answer are named, at the confidence that's asked for"
+    with scenarios {
+  input = header + "room,23,0,100.3\nroom,23,40,97.2\nroom,23,80,95.3\n" + four_ovens
+  at_95 = """
+    Shelf life at 23 °C, until 5% is lost:
+      9.26 years (95% interval: 4.75 to 18.1)
+    Warning: chamber room has aged little beyond the scatter, so the intervals are approximate.
+    Warning: chamber room has aged faster than the line allows, so the life may be far too long.
+
+    Activation energy: 99.06 kJ/mol (95% interval: 89.13 to 109)
+    ln A: 29.13 for A per day (95% interval: 25.76 to 32.51)
+
+    """
+  at_99 = """
+    Shelf life at 23 °C, until 5% is lost:
+      9.26 years (99% interval: 3.25 to 26.4)
+    Warning: chamber room has aged little beyond the scatter, so the intervals are approximate.
+
+    Activation energy: 99.06 kJ/mol (99% interval: 83.49 to 114.7)
+    ln A: 29.13 for A per day (99% interval: 23.84 to 34.43)
+
+    """
+  rest = """
+    Correlation of slope and intercept: -0.99969
+
+    Chamber  °C  Samples  Rate per day  Std. error
+    room     23        3      0.000639       32.3%
+    A        60        3       0.00136       15.1%
+    B        70        3        0.0037        5.6%
+    C        80        3          0.01        2.1%
+    D        90        3        0.0254        0.8%
+
+    """
+  with_tool(() => {
+    expect run_command("- --shelf 23 --loss 5", input: input)
+      == CommandResult { stdout: at_95 + rest }
+    expect run_command("- --shelf 23 --loss 5 --confidence 99", input: input)
+      == CommandResult { stdout: at_99 + rest }
+  })
+}
