@@ -59,3 +59,9 @@ pub fn varied_question(edit rng: random.Rng) -> Question {
     confidence: F64(500 + rng.below(500)) / 10.0,
   }
 }
+
+// The same chamber, with its clock scaled so that its rate is `factor` times as high.
+pub fn sped_up(chamber: Chamber, factor: F64) -> Chamber {
+  readings = chamber.samples.map(sample => (sample.days / factor, F64(sample.value)))
+  chamber_of(chamber.name, chamber.celsius, readings)
+}

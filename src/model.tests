@@ -2,7 +2,7 @@
 // and covariance matrix, and shares only Student's t with the program. Keep it apart from the code.
 import random
 import ./arrhenius
-import ./helpers { varied_question, varied_study }
+import ./helpers { sped_up, varied_question, varied_study }
 import ./measurements { Chamber }
 import ./prediction { Interval }
 import ./refusal { Refusal }
@@ -176,5 +176,67 @@ test "a fit is refused just when the model finds no decay, or no energy" (seed: 
     } else {
       expect arrhenius.fit(chambers) succeeds
     }
+  }
+}
+
+// The names of the chambers whose rate, less t standard errors, is above the line's.
+fn above_the_line(chambers: [Chamber], confidence: F64) -> List<Text> {
+  var names = List<Text>()
+  if sample_freedom(chambers) == 0 { return names }
+  t = student.critical_value(confidence, sample_freedom(chambers))
+  line = arrhenius_line(chambers)
+  for index, reading in log_rates(chambers) {
+    least_rate = reading.y.exp() * (1.0 - t * reading.variance.sqrt())
+    if least_rate > (line.a + line.b * reading.x).exp() { names.push(chambers[index].name) }
+  }
+
+  names
+}
+
+// How each warning begins, in order.
+fn modeled_warnings(chambers: [Chamber], asked: Question) -> List<Text> {
+  var starts = List<Text>()
+  if sample_freedom(chambers) == 0 { starts.push("with two measurements") }
+  if chambers.size == 2 { starts.push("two chambers") }
+
+  too_fast = above_the_line(chambers, asked.confidence)
+  for index, reading in log_rates(chambers) {
+    if reading.variance.sqrt() <= 0.25 { continue }
+    name = chambers[index].name
+    starts.push("chamber {name} has aged little")
+    if too_fast.has(name) { starts.push("chamber {name} has aged faster") }
+  }
+
+  line = arrhenius_line(chambers)
+  if -line.b <= wider_t(chambers, line, asked.confidence) * line.var_b.sqrt() {
+    starts.push("the activation energy's")
+  }
+
+  if chambers.all(chamber => asked.shelf > chamber.celsius) { starts.push("the shelf is hotter") }
+  starts
+}
+
+// Returns the report.
+fn expect_modeled_warnings(chambers: [Chamber], asked: Question) -> Text {
+  text = report.answer(arrhenius.fit(chambers), asked)
+  found = text.lines().filter(line => line.starts_with("Warning: "))
+  expected = modeled_warnings(chambers, asked)
+  expect found.size == expected.size
+  for index, start in expected { expect found[index].starts_with("Warning: {start}") }
+  text
+}
+
+// Some chambers are up to 20 times off the line, to either side.
+test "a report has the model's warnings, in order, wherever its chambers lie" (seed: u64) {
+  var rng = random.new(seed), contradicted = 0
+  while contradicted < 2 {
+    var chambers = varied_study(edit rng)
+    for edit chamber in chambers {
+      if rng.below(3) == 0 { chamber = sped_up(chamber, (6.0 * rng.float() - 3.0).exp()) }
+    }
+
+    asked = varied_question(edit rng)
+    text = expect_modeled_warnings(chambers, asked) catch Refusal(_) { continue }
+    if text.contains("has aged faster") { contradicted += 1 }
   }
 }

@@ -18,6 +18,7 @@ pub type Prediction {
   pub readonly years: Interval,
   pub readonly energy: Interval,      // in kJ/mol
   pub readonly log_factor: Interval,  // ln(A), where A is per day
+  pub readonly sample_t: F64,         // the t that judged clear decay, or 0 if no scatter shows
 }
   claim is_sound(@years) and is_sound(@energy) and is_sound(@log_factor)
   claim @years.low > 0.0
@@ -78,6 +79,9 @@ spec fn reaches(interval: Interval, estimate: F64, margin: F64) -> Bool {
 
 pub fn predict(fit: Fit, shelf: Celsius, loss: Loss, confidence: Confidence) -> Prediction {
   claim (fails Refusal.unclear_decay) == may_be_scatter(fit, confidence)
+  claim if succeeds {
+    identical(result.sample_t, factor_by_samples(fit, confidence))
+  }
 
   // The life is the one for this shelf and loss. Its interval comes from the line's variance at the
   // shelf, by the wider of the two factors.
@@ -127,7 +131,7 @@ pub fn predict(fit: Fit, shelf: Celsius, loss: Loss, confidence: Confidence) -> 
     fail Refusal.unbounded_life
   }
 
-  Prediction { years, energy, log_factor }
+  Prediction { years, energy, log_factor, sample_t: by_samples }
 }
 
 // A chamber's decay is clear if its rate is more than `t` times its standard error.

@@ -1,5 +1,6 @@
 // Doubts that a conservator should hear, though they don't stop a prediction.
 import ./arrhenius { Fit }
+import ./decay { Rate }
 import ./measurements { Celsius }
 import ./prediction { Prediction }
 
@@ -7,6 +8,7 @@ pub type Warning =
   | scatter_unseen
   | two_chambers
   | barely_aged(chamber: Text)
+  | faster_than_line(chamber: Text)
   | energy_may_be_zero
   | hot_shelf
 
@@ -18,10 +20,21 @@ pub fn Warning.message(self) -> Text {
       "two chambers always fit a line, so the intervals assume that chambers differ by only 5%"
     :barely_aged(chamber) =>
       "chamber {chamber} has aged little beyond the scatter, so the intervals are approximate"
+    :faster_than_line(chamber) =>
+      "chamber {chamber} has aged faster than the line allows, so the life may be far too long"
     :energy_may_be_zero =>
       "the activation energy's interval reaches zero, so heat may have no effect"
     :hot_shelf => "the shelf is hotter than every chamber: check that --shelf is in °C"
   }
+}
+
+// The samples show their scatter, the rate's error is over 25%, and the rate less t standard errors
+// is above the line's rate at its temperature.
+spec fn contradicts_line(rate: Rate, fit: Fit, t: F64) -> Bool {
+  line_rate = fit.line.height_at(1.0 / (rate.celsius + 273.15)).exp()
+  fit.sample_freedom > 0
+    and rate.relative_error > 0.25
+    and rate.per_day - t * (rate.per_day * rate.relative_error) > line_rate
 }
 
 pub fn find(fit: Fit, predicted: Prediction, shelf: Celsius) -> List<Warning> {
@@ -38,6 +51,12 @@ pub fn find(fit: Fit, predicted: Prediction, shelf: Celsius) -> List<Warning> {
   claim every name: Text {
     result.has(:barely_aged(name))
       == any rate in fit.rates { rate.chamber == name and rate.relative_error > 0.25 }
+  }
+
+  claim every name: Text {
+    result.has(:faster_than_line(name)) == any rate in fit.rates {
+      rate.chamber == name and contradicts_line(rate, fit, predicted.sample_t)
+    }
   }
 
   claim result.has(:energy_may_be_zero) == not (predicted.energy.low > 0.0)

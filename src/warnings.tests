@@ -1,5 +1,5 @@
 import random
-import ./helpers { chamber_of, exact_chamber, true_rate }
+import ./helpers { chamber_of, exact_chamber, sped_up, true_rate }
 import ./measurements { Chamber }
 
 fn warnings_for(chambers: [Chamber], shelf: F64 = 20.0) -> List<Warning> {
@@ -82,12 +82,6 @@ test "the energy may be zero just when the rise in rate is inside its margin" {
     exact_chamber(90, 0.01 * rise.exp()),
   ]
   expect warnings_for(chambers) == expected
-}
-
-// The same chamber, with its clock scaled so that its rate is `factor` times as high.
-fn sped_up(chamber: Chamber, factor: F64) -> Chamber {
-  readings = chamber.samples.map(sample => (sample.days / factor, F64(sample.value)))
-  chamber_of(chamber.name, chamber.celsius, readings)
 }
 
 // Three to five chambers with errors from 1% to 30%, one of which is up to 400 times off the line.
