@@ -8,9 +8,6 @@ Each of these is left as it is, since a cure would change reports or rules that 
   intervals miss, and most reports have no warning. Aging every chamber to the same loss avoids it.
 - **Should repeated rows get a warning?** Once any chamber has three different readings, copies count
   as samples, and narrow the intervals.
-- **Should a chamber that's clear of the scatter always keep its weight?** One whose error is over 25%
-  is named in a warning, and can have almost no say if it's far above the line. Room controls that
-  lose 5% in 80 days, with a 28% error, can be told that it takes 9 years.
 
 ## Rules that must always hold
 1. I get no lifetime from data at a single temperature, however many chambers supplied it.
@@ -29,6 +26,9 @@ Each of these is left as it is, since a cure would change reports or rules that 
    lifetime, before any other warning.
 9. Where my measurements show their scatter, no interval is narrower than chambers that differ by 5%
    call for.
+10. Where they show it, I'm warned of a chamber that has aged faster than the line allows just when its
+    standard error is over 25%, and its rate less t standard errors is above the final line's rate at
+    its temperature. That t is the one that judges clear decay. The warning changes no number.
 
 ## Other rules that a user would notice
 - A chamber that shows no decay refuses the whole file, and is named. It's never dropped silently.
@@ -46,6 +46,8 @@ Each of these is left as it is, since a cure would change reports or rules that 
 - A life whose interval doesn't fit in a 64-bit float is refused.
 - A warning follows the lifetime if there are only two chambers, a rate's standard error is over 25%,
   the activation energy's interval reaches zero, or the shelf is hotter than every chamber.
+- The warning that a chamber has aged faster than the line allows comes right after the one that it has
+  barely aged.
 - Where a rate is above a first fit of the line, its error is taken relative to the line's rate, so
   that a barely aged chamber can't gain weight by luck. That can take it past 50% only for a chamber
   that's named as barely aged. Any other chamber that's far off the line widens the intervals.

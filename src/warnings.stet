@@ -3,6 +3,7 @@ import ./arrhenius { Fit }
 import ./decay { Rate }
 import ./measurements { Celsius }
 import ./prediction { Prediction }
+import ./regression { Line }
 
 pub type Warning =
   | scatter_unseen
@@ -66,10 +67,20 @@ pub fn find(fit: Fit, predicted: Prediction, shelf: Celsius) -> List<Warning> {
   if fit.sample_freedom == 0 { warnings.push(:scatter_unseen) }
   if fit.chamber_freedom == 0 { warnings.push(:two_chambers) }
   for rate in fit.rates {
-    if rate.has_barely_aged() { warnings.push(:barely_aged(rate.chamber)) }
+    if not rate.has_barely_aged() { continue }
+    warnings.push(:barely_aged(rate.chamber))
+    if fit.sample_freedom > 0 and is_clearly_above(rate, fit.line, predicted.sample_t) {
+      warnings.push(:faster_than_line(rate.chamber))
+    }
   }
 
   if predicted.energy.low <= 0.0 { warnings.push(:energy_may_be_zero) }
   if fit.rates.all(rate => rate.celsius < shelf) { warnings.push(:hot_shelf) }
   warnings
+}
+
+fn is_clearly_above(rate: Rate, line: Line, t: F64) -> Bool {
+  standard_error = rate.per_day * rate.relative_error
+  line_rate = line.height_at(arrhenius.reciprocal_kelvin(rate.celsius)).exp()
+  rate.per_day - t * standard_error > line_rate
 }

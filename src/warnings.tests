@@ -84,6 +84,16 @@ test "the energy may be zero just when the rise in rate is inside its margin" {
   expect warnings_for(chambers) == expected
 }
 
+// Its error is over 25% only because its decay is near the least that counts.
+test "no chamber is said to contradict the line if nothing shows the scatter" {
+  aged = [70.0, 80.0, 90.0].map(oven => {
+    chamber_of("aged", oven, [(0, 1), (1, (-true_rate(100, oven)).exp())])
+  })
+
+  room = chamber_of("room", 23, [(0, 1), (1e-6, 1.0 - 3e-9)])
+  expect warnings_for(aged + [room]) == [:scatter_unseen, :barely_aged("room")]
+}
+
 // Three to five chambers with errors from 1% to 30%, one of which is up to 400 times off the line.
 fn study_with_a_stray(edit rng: random.Rng) -> List<Chamber> {
   var ovens: List<F64> = [23, 40, 50, 60, 70, 80, 90]
