@@ -361,3 +361,88 @@ test "room controls that contradict the answer are named, at the confidence that
       == CommandResult { stdout: at_99 + rest }
   })
 }
+
+const six_rows =
+  "A,70,0,60.2\nA,70,30,53.1\nA,70,60,48.3\nB,90,0,60.5\nB,90,10,46.2\nB,90,20,36.4\n"
+
+test "rows that are pasted twice still count, and their chambers are named" with scenarios {
+  expected = """
+    Shelf life at 20 °C, until 50% is lost:
+      207 years (95% interval: 100 to 424)
+    Warning: two chambers always fit a line, so the intervals assume that chambers differ by only 5%.
+    Warning: every measurement of chamber A is repeated, so the intervals may be too narrow.
+    Warning: every measurement of chamber B is repeated, so the intervals may be too narrow.
+
+    Activation energy: 100.2 kJ/mol (95% interval: 90.25 to 110.2)
+    ln A: 29.52 for A per day (95% interval: 26.13 to 32.9)
+    Correlation of slope and intercept: -0.99961
+
+    Chamber  °C  Samples  Rate per day  Std. error
+    A        70        6       0.00367        4.1%
+    B        90        6        0.0254        1.8%
+
+    """
+  with_tool(() => {
+    expect run_on(six_rows + six_rows) == CommandResult { stdout: expected }
+  })
+}
+
+test "copies count in any order and spelling, and one lone measurement spares its chamber"
+    with scenarios {
+  copies = "B,90,20,36.4\nA,70,30,53.1\nB,90,10.0,46.20\nA,70,0,60.2\nB,90,0,60.5\nB,90,0,60.5\n"
+  expected = """
+    Shelf life at 20 °C, until 50% is lost:
+      193 years (95% interval: 91.3 to 407)
+    Warning: two chambers always fit a line, so the intervals assume that chambers differ by only 5%.
+    Warning: every measurement of chamber B is repeated, so the intervals may be too narrow.
+
+    Activation energy: 99.38 kJ/mol (95% interval: 89.09 to 109.7)
+    ln A: 29.25 for A per day (95% interval: 25.76 to 32.73)
+    Correlation of slope and intercept: -0.99962
+
+    Chamber  °C  Samples  Rate per day  Std. error
+    A        70        5       0.00374        4.7%
+    B        90        7        0.0255        1.6%
+
+    """
+  with_tool(() => {
+    expect run_on(six_rows + copies) == CommandResult { stdout: expected }
+  })
+}
+
+test "copies of before-and-after readings narrow nothing, so they aren't named" with scenarios {
+  with_tool(() => {
+    expect run_on(before_and_after + before_and_after) == CommandResult {
+      stdout: run_on(before_and_after).stdout.replace("0        2 ", "0        4 "),
+    }
+  })
+}
+
+test "a chamber can get all three of its warnings, ahead of the one about the shelf"
+    with scenarios {
+  controls = "room,23,0,100.3\nroom,23,40,98.6\nroom,23,80,97.5\n"
+  expected = """
+    Shelf life at 95 °C, until 5% is lost:
+      0.00355 years (95% interval: 0.00311 to 0.00405)
+    Warning: chamber room has aged little beyond the scatter, so the intervals are approximate.
+    Warning: chamber room has aged faster than the line allows, so the life may be far too long.
+    Warning: every measurement of chamber room is repeated, so the intervals may be too narrow.
+    Warning: the shelf is hotter than every chamber: check that --shelf is in °C.
+
+    Activation energy: 98.94 kJ/mol (95% interval: 90.9 to 107)
+    ln A: 29.09 for A per day (95% interval: 26.35 to 31.84)
+    Correlation of slope and intercept: -0.99966
+
+    Chamber  °C  Samples  Rate per day  Std. error
+    room     23        6      0.000354       32.3%
+    A        60        3       0.00136       11.9%
+    B        70        3        0.0037        4.4%
+    C        80        3          0.01        1.6%
+    D        90        3        0.0254        0.6%
+
+    """
+  with_tool(() => {
+    expect run_command("- --shelf 95 --loss 5", input: header + controls + controls + four_ovens)
+      == CommandResult { stdout: expected }
+  })
+}
