@@ -3,7 +3,7 @@
 import random
 import ./arrhenius
 import ./helpers { sped_up, varied_question, varied_study }
-import ./measurements { Chamber }
+import ./measurements { Chamber, Sample }
 import ./prediction { Interval }
 import ./refusal { Refusal }
 import ./report { Question }
@@ -50,7 +50,14 @@ fn x_of(celsius: F64) -> F64 { 1.0 / (celsius + 273.15) - origin }
 
 fn Textbook.variance_at(self, x: F64) -> F64 { @var_a + 2.0 * x * @cov + x * x * @var_b }
 
+fn count_different(samples: [Sample]) -> Int {
+  var different = List<Sample>()
+  for sample in samples { different.push_unique(sample) }
+  different.size
+}
+
 fn sample_freedom(chambers: [Chamber]) -> Int {
+  if chambers.all(chamber => count_different(chamber.samples) < 3) { return 0 }
   chambers.sum(chamber => chamber.samples.size) - 2 * chambers.size
 }
 
@@ -207,6 +214,14 @@ fn modeled_warnings(chambers: [Chamber], asked: Question) -> List<Text> {
     if too_fast.has(name) { starts.push("chamber {name} has aged faster") }
   }
 
+  for chamber in chambers {
+    samples = chamber.samples
+    has_lone_one = samples.any(sample => samples.count(other => other == sample) == 1)
+    if sample_freedom(chambers) > 0 and not has_lone_one {
+      starts.push("every measurement of chamber {chamber.name} is repeated")
+    }
+  }
+
   line = arrhenius_line(chambers)
   if -line.b <= wider_t(chambers, line, asked.confidence) * line.var_b.sqrt() {
     starts.push("the activation energy's")
@@ -237,6 +252,42 @@ test "a report has the model's warnings, in order, wherever its chambers lie" (s
 
     asked = varied_question(edit rng)
     text = expect_modeled_warnings(chambers, asked) catch Refusal(_) { continue }
+    expect_as_modeled(chambers, asked)
     if text.contains("has aged faster") { contradicted += 1 }
+  }
+}
+
+// Pastes the samples in once or twice more, and shuffles them. Day 0 may be copied as -0. One copy
+// in ten is left out, or matches only in its days, or only in its value.
+fn with_copies(chamber: Chamber, edit rng: random.Rng) -> Chamber {
+  var samples = copy chamber.samples
+  for _ in 0..1 + rng.below(2) {
+    for sample in chamber.samples {
+      match rng.below(30) {
+        0 => {}
+        1 => samples.push(Sample { ..sample, value: sample.value * 1.001 })
+        2 => samples.push(Sample { ..sample, days: sample.days + 0.001 })
+        3..=15 if sample.days == 0.0 => samples.push(Sample { ..sample, days: -0.0 })
+        else => samples.push(sample)
+      }
+    }
+  }
+
+  rng.shuffle(edit samples)
+  Chamber { ..chamber, samples }
+}
+
+test "a report has the model's warnings and intervals, whichever rows are copied" (seed: u64) {
+  var rng = random.new(seed), repeated = 0
+  while repeated < 3 {
+    var chambers = varied_study(edit rng)
+    for edit chamber in chambers {
+      if rng.below(2) == 0 { chamber = with_copies(chamber, edit rng) }
+    }
+
+    asked = varied_question(edit rng)
+    text = expect_modeled_warnings(chambers, asked) catch Refusal(_) { continue }
+    expect_as_modeled(chambers, asked)
+    if text.contains("is repeated") { repeated += 1 }
   }
 }
