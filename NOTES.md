@@ -1,13 +1,7 @@
 # Notes
 
 ## Open questions about the spec
-Each of these is left as it is, since a cure would change reports or rules that the owner has accepted.
-- **Rule 4 holds only for first-order decay: should there be another model, or a warning of curved
-  data?** Take a property whose reciprocal rises steadily, as degree of polymerization usually does.
-  Aged for 30 days at 70, 80 and 90 °C, a 202-year paper typically gets 42 years. A quarter of the
-  intervals miss, and most reports have no warning. Aging every chamber to the same loss avoids it.
-- **Should repeated rows get a warning?** Once any chamber has three different readings, copies count
-  as samples, and narrow the intervals.
+None.
 
 ## Rules that must always hold
 1. I get no lifetime from data at a single temperature, however many chambers supplied it.
@@ -17,7 +11,8 @@ Each of these is left as it is, since a cure would change reports or rules that 
    with four exceptions. It can miss more often with only two chambers, with a chamber that has
    barely aged, and with two measurements in each chamber. And where chambers differ by 15% or more,
    a hot shelf can miss a little too often (7% at 110 °C in my simulations).
-4. If my paper follows the Arrhenius law, I get its true activation energy and lifetime.
+4. If my paper's decay is first order and follows the Arrhenius law, I get its true activation energy
+   and lifetime. Other kinds of decay get no model or warning of their own.
 5. None of my measurements is skipped or misread silently. A bad one is refused, with its line.
 6. I never see an infinity, a NaN or a backward interval in place of an answer.
 7. Where my measurements show their scatter, I get no lifetime unless decay is clear of it at two
@@ -29,6 +24,8 @@ Each of these is left as it is, since a cure would change reports or rules that 
 10. Where they show it, I'm warned of a chamber that has aged faster than the line allows just when its
     standard error is over 25%, and its rate less t standard errors is above the final line's rate at
     its temperature. That t is the one that judges clear decay. The warning changes no number.
+11. Where they show it, I'm warned that a chamber's measurements are repeated just when each of them
+    appears at least twice, with days and value equal as numbers. Every row still counts.
 
 ## Other rules that a user would notice
 - A chamber that shows no decay refuses the whole file, and is named. It's never dropped silently.
@@ -36,7 +33,8 @@ Each of these is left as it is, since a cure would change reports or rules that 
 - Only equal temperatures count as one. Chambers at 80 and 80.1 °C are at two.
 - An activation energy counts as zero if the fitted rate changes by no more than one part in a
   billion from the coolest chamber to the hottest. The same goes for a chamber's decay over its run.
-- The samples' scatter is taken as at least one part in a billion, in judging clear decay too.
+- The samples' scatter is taken as at least one part in a billion, in judging clear decay too. The
+  readings' rounding sets no floor on it.
 - If decay isn't clear, and a chamber shows no decay or the energy isn't positive, the refusal gives
   that other reason.
 - If no chamber has three different readings, the other rows are copies that show no scatter. So the
@@ -47,7 +45,8 @@ Each of these is left as it is, since a cure would change reports or rules that 
 - A warning follows the lifetime if there are only two chambers, a rate's standard error is over 25%,
   the activation energy's interval reaches zero, or the shelf is hotter than every chamber.
 - The warning that a chamber has aged faster than the line allows comes right after the one that it has
-  barely aged.
+  barely aged. Those about repeated measurements follow all of these, in the table's order, and come
+  before the one about the energy.
 - Where a rate is above a first fit of the line, its error is taken relative to the line's rate, so
   that a barely aged chamber can't gain weight by luck. That can take it past 50% only for a chamber
   that's named as barely aged. Any other chamber that's far off the line widens the intervals.

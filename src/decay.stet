@@ -12,6 +12,7 @@ pub data Rate {
   chamber: Text,
   celsius: Celsius,
   sample_count: Size,
+  is_all_repeated: Bool,  // every one of the samples has an equal
   per_day: F64,
   relative_error: F64,  // the standard error over the rate, which is also that of its logarithm
 }
@@ -25,12 +26,20 @@ pub fn Rate.has_barely_aged(self) -> Bool { @relative_error > max_relative_error
 // nothing shows the samples' scatter, and then each `relative_error` is only that of rounding.
 pub data Decay { rates: List<Rate>, freedom: Int }
 
-// True if there's one rate for each chamber, in order, with its name, temperature and sample count.
+// True if there's one rate for each chamber, in order, with its name, temperature, sample count and
+// whether its samples are all repeated.
 pub spec fn are_rates_of(rates: [Rate], chambers: [Chamber]) -> Bool {
   rates.size == chambers.size and every index, rate in rates {
     rate.chamber == chambers[index].name
       and rate.celsius == chambers[index].celsius
       and rate.sample_count == chambers[index].samples.size
+      and rate.is_all_repeated == has_each_sample_twice(chambers[index])
+  }
+}
+
+pub spec fn has_each_sample_twice(chamber: Chamber) -> Bool {
+  every index, sample in chamber.samples {
+    any other_index, other in chamber.samples { other_index != index and other == sample }
   }
 }
 
@@ -71,6 +80,7 @@ pub fn measure(chambers: [Chamber]) -> Decay {
       chamber: chamber.name,
       celsius: chamber.celsius,
       sample_count: chamber.samples.size,
+      is_all_repeated: is_all_repeated(chamber),
       per_day: -line.slope,
       relative_error: scatter * line.slope_variance.sqrt() / -line.slope,
     })
@@ -85,6 +95,24 @@ fn has_third_reading(chamber: Chamber) -> Bool {
   first = chamber.samples.first() else return false
   second = chamber.samples.first_where(sample => sample != first) else return false
   chamber.samples.any(sample => sample != first and sample != second)
+}
+
+fn is_all_repeated(chamber: Chamber) -> Bool {
+  claim result == has_each_sample_twice(chamber)
+
+  // The lowest reading seldom has an equal, and then there's no need to sort.
+  samples = chamber.samples
+  lowest = samples.find_min_by(sample => sample.value) else return true
+  if not samples[..lowest].has(samples[lowest]) and not samples[lowest + 1..].has(samples[lowest]) {
+    return false
+  }
+
+  sorted = samples.sorted_by(sample => (sample.days, sample.value))
+  for index, sample in sorted {
+    if sorted.get(index - 1) != sample and sorted.get(index + 1) != sample { return false }
+  }
+
+  true
 }
 
 // True if the line drops by more than rounding could explain. The slope of flat data can come out

@@ -10,6 +10,7 @@ pub type Warning =
   | two_chambers
   | barely_aged(chamber: Text)
   | faster_than_line(chamber: Text)
+  | all_repeated(chamber: Text)
   | energy_may_be_zero
   | hot_shelf
 
@@ -23,6 +24,8 @@ pub fn Warning.message(self) -> Text {
       "chamber {chamber} has aged little beyond the scatter, so the intervals are approximate"
     :faster_than_line(chamber) =>
       "chamber {chamber} has aged faster than the line allows, so the life may be far too long"
+    :all_repeated(chamber) =>
+      "every measurement of chamber {chamber} is repeated, so the intervals may be too narrow"
     :energy_may_be_zero =>
       "the activation energy's interval reaches zero, so heat may have no effect"
     :hot_shelf => "the shelf is hotter than every chamber: check that --shelf is in °C"
@@ -60,22 +63,46 @@ pub fn find(fit: Fit, predicted: Prediction, shelf: Celsius) -> List<Warning> {
     }
   }
 
+  claim every name: Text {
+    result.has(:all_repeated(name)) == any rate in fit.rates {
+      rate.chamber == name and fit.sample_freedom > 0 and rate.is_all_repeated
+    }
+  }
+
   claim result.has(:energy_may_be_zero) == not (predicted.energy.low > 0.0)
   claim result.has(:hot_shelf) == every rate in fit.rates { shelf > rate.celsius }
 
   var warnings = List<Warning>()
   if fit.sample_freedom == 0 { warnings.push(:scatter_unseen) }
   if fit.chamber_freedom == 0 { warnings.push(:two_chambers) }
+  warnings.append(about_aging(fit, predicted.sample_t))
+  warnings.append(about_repeats(fit))
+  if predicted.energy.low <= 0.0 { warnings.push(:energy_may_be_zero) }
+  if fit.rates.all(rate => rate.celsius < shelf) { warnings.push(:hot_shelf) }
+  warnings
+}
+
+fn about_aging(fit: Fit, t: F64) -> List<Warning> {
+  claim every warning in result { warning is :barely_aged(_) | :faster_than_line(_) }
+  claim every name: Text {
+    result.has(:barely_aged(name))
+      == any rate in fit.rates { rate.chamber == name and rate.relative_error > 0.25 }
+  }
+
+  claim every name: Text {
+    result.has(:faster_than_line(name))
+      == any rate in fit.rates { rate.chamber == name and contradicts_line(rate, fit, t) }
+  }
+
+  var warnings = List<Warning>()
   for rate in fit.rates {
     if not rate.has_barely_aged() { continue }
     warnings.push(:barely_aged(rate.chamber))
-    if fit.sample_freedom > 0 and is_clearly_above(rate, fit.line, predicted.sample_t) {
+    if fit.sample_freedom > 0 and is_clearly_above(rate, fit.line, t) {
       warnings.push(:faster_than_line(rate.chamber))
     }
   }
 
-  if predicted.energy.low <= 0.0 { warnings.push(:energy_may_be_zero) }
-  if fit.rates.all(rate => rate.celsius < shelf) { warnings.push(:hot_shelf) }
   warnings
 }
 
@@ -83,4 +110,23 @@ fn is_clearly_above(rate: Rate, line: Line, t: F64) -> Bool {
   standard_error = rate.per_day * rate.relative_error
   line_rate = line.height_at(arrhenius.reciprocal_kelvin(rate.celsius)).exp()
   rate.per_day - t * standard_error > line_rate
+}
+
+// Where nothing shows the scatter, the copies haven't been counted toward it.
+fn about_repeats(fit: Fit) -> List<Warning> {
+  claim every warning in result { warning is :all_repeated(_) }
+  claim every name: Text {
+    result.has(:all_repeated(name)) == any rate in fit.rates {
+      rate.chamber == name and fit.sample_freedom > 0 and rate.is_all_repeated
+    }
+  }
+
+  var warnings = List<Warning>()
+  for rate in fit.rates {
+    if fit.sample_freedom > 0 and rate.is_all_repeated {
+      warnings.push(:all_repeated(rate.chamber))
+    }
+  }
+
+  warnings
 }

@@ -1,5 +1,6 @@
 #!/bin/sh
-# Runs the built program, $PROGRAM, on a million measurements, and on a great many chambers.
+# Runs the built program, $PROGRAM, on a million measurements, on those pasted twice, and on a great
+# many chambers.
 set -eu
 
 # Writes CHAMBERS chambers of SAMPLES samples each, from a paper whose activation energy is
@@ -27,6 +28,13 @@ study 8 125001 > long.csv
 "$PROGRAM" long.csv --shelf 20 --loss 50 > out
 expect_text out '  500 years'
 expect_text out 'Activation energy: 100 kJ/mol'
+
+# Pasted twice, they have every chamber named. One more measurement spares its chamber.
+{ cat long.csv; tail -n +2 long.csv; echo c3,90,0,100.05; } > twice.csv
+timeout 60 "$PROGRAM" twice.csv --shelf 20 --loss 50 > out
+expect_text out '  500 years'
+named=$(sed -n 's/^Warning: every measurement of chamber \(.*\) is repeated.*/\1/p' out | tr '\n' ' ')
+test "$named" = 'c0 c1 c2 c4 c5 c6 c7 '
 
 study 100000 3 | "$PROGRAM" - --shelf 20 --loss 50 > out
 expect_text out '  500 years'
