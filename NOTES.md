@@ -25,7 +25,8 @@ None.
     standard error is over 25%, and its rate less t standard errors is above the final line's rate at
     its temperature. That t is the one that judges clear decay. The warning changes no number.
 11. Where they show it, I'm warned that a chamber's measurements are repeated just when each of them
-    appears at least twice, with days and value equal as numbers. Every row still counts.
+    appears at least twice, with days and value equal as numbers. Every row still counts, and the
+    warning changes no number.
 
 ## Other rules that a user would notice
 - A chamber that shows no decay refuses the whole file, and is named. It's never dropped silently.
