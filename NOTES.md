@@ -6,13 +6,15 @@ None.
 ## Rules that must always hold
 1. I get no lifetime from data at a single temperature, however many chambers supplied it.
 2. I get no lifetime from a fit whose activation energy is zero or negative.
-3. A distant extrapolation never looks surer than it is: the interval carries the uncertainty of
-   the slope, of the intercept and their correlation, and holds the truth as often as it says,
-   with four exceptions. It can miss more often with only two chambers, with a chamber that has
-   barely aged, and with two measurements in each chamber. And where chambers differ by 15% or more,
-   a hot shelf can miss a little too often (7% at 110 °C in my simulations).
-4. If my paper's decay is first order and follows the Arrhenius law, I get its true activation energy
-   and lifetime. Other kinds of decay get no model or warning of their own.
+3. A distant extrapolation never looks surer than it is. Under either law, the interval carries the
+   uncertainty of the slope, of the intercept and their correlation, and of any estimated start. It
+   holds the truth as often as it says, with four exceptions. It can miss more often with only two
+   chambers, with a chamber that has barely aged, and with two measurements in each chamber. And where
+   chambers differ by 15% or more, a hot shelf can miss a little too often (7% at 110 °C in my
+   simulations).
+4. If my paper's decay follows the law that I chose, first order or Ekenstam's, and the Arrhenius law,
+   exact data gives me its true activation energy and lifetime, in any unit. Decay that follows neither
+   law gets no model or warning of its own.
 5. None of my measurements is skipped or misread silently. A bad one is refused, with its line.
 6. I never see an infinity, a NaN or a backward interval in place of an answer.
 7. Where my measurements show their scatter, I get no lifetime unless decay is clear of it at two
@@ -27,13 +29,22 @@ None.
 11. Where they show it, I'm warned that a chamber's measurements are repeated just when each of them
     appears at least twice, with days and value equal as numbers. Every row still counts, and the
     warning changes no number.
+12. The law that I didn't choose never changes a number or causes a refusal.
+13. Where my measurements show their scatter, I'm warned that the other law fits clearly better just
+    when my law's score exceeds the other's times (1 + t²/f), and before any other warning. That t is
+    the one that judges clear decay, and f is its degrees of freedom.
+14. I get no lifetime until a value that isn't below the start that I gave, or the estimated start's
+    unrounded low end.
+15. A start is never guessed. If one is needed and I give none, I'm refused unless there's a day-0
+    reading and my measurements show their scatter.
 
 ## Other rules that a user would notice
 - A chamber that shows no decay refuses the whole file, and is named. It's never dropped silently.
 - A positive activation energy whose interval reaches zero gets a prediction, with a warning.
 - Only equal temperatures count as one. Chambers at 80 and 80.1 °C are at two.
 - An activation energy counts as zero if the fitted rate changes by no more than one part in a
-  billion from the coolest chamber to the hottest. The same goes for a chamber's decay over its run.
+  billion from the coolest chamber to the hottest. The same goes for a chamber's decay over its run,
+  which under Ekenstam's law is the rise in 1/value as a share of its weighted mean.
 - The samples' scatter is taken as at least one part in a billion, in judging clear decay too. The
   readings' rounding sets no floor on it.
 - If decay isn't clear, and a chamber shows no decay or the energy isn't positive, the refusal gives
@@ -42,7 +53,10 @@ None.
   study counts as one with two measurements in each chamber. Otherwise every row is a sample.
 - Two chambers with two measurements each are refused, since nothing shows their uncertainty.
 - With two measurements in every chamber, the rates' standard errors are shown as "unknown".
-- A life whose interval doesn't fit in a 64-bit float is refused.
+- A life whose interval doesn't fit in a 64-bit float is refused, and so is one whose estimated start's
+  doesn't. The two refusals about the start come before that one, and after all the others.
+- An Ekenstam rate is in the reciprocal of the value's unit. One that a 64-bit float can't hold to a
+  part in a billion is refused as too large or too small.
 - A warning follows the lifetime if there are only two chambers, a rate's standard error is over 25%,
   the activation energy's interval reaches zero, or the shelf is hotter than every chamber.
 - The warning that a chamber has aged faster than the line allows comes right after the one that it has
@@ -52,6 +66,9 @@ None.
   that a barely aged chamber can't gain weight by luck. That can take it past 50% only for a chamber
   that's named as barely aged. Any other chamber that's far off the line widens the intervals.
 - `--confidence` is from 50 to below 100, and `--loss` is above 0 and below 100. A year is 365.25 days.
+- `--until` and `--start` are finite and above 0, and are printed unrounded. A bad `--start` exits 2
+  even where a good one would be ignored.
+- The 5% by which chambers differ is in their rates, so it sets no floor on the start's interval.
 - The file is UTF-8, with commas and decimal points. Columns may be in any order and any case. Other
   columns, empty rows and spaces around a cell, no-break ones too, are ignored. Chambers' names are
   case-sensitive, but invisible characters, the kind of space and how an accent is stored don't count.
