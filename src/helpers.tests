@@ -1,6 +1,6 @@
 import random
 import ./measurements { Chamber, Sample }
-import ./report { Question }
+import ./prediction { Question }
 
 // Each reading is (days, value).
 pub fn chamber_of(name: Str, celsius: F64, readings: [(F64, F64)]) -> Chamber {
@@ -49,6 +49,10 @@ pub fn varied_study(edit rng: random.Rng) -> List<Chamber> {
 
     chamber_of("oven{index}", celsius, readings)
   })
+}
+
+pub fn loss_question(shelf: F64, loss: F64 = 50.0, confidence: F64 = 95.0) -> Question {
+  Question { shelf, loss, confidence }
 }
 
 // From a freezer to above every oven, for any loss, and at levels from 50% to 99.9%.

@@ -4,9 +4,8 @@ import random
 import ./arrhenius
 import ./helpers { varied_question, varied_study }
 import ./measurements { Chamber }
-import ./prediction { Interval, Prediction }
+import ./prediction { Interval, Prediction, Question }
 import ./refusal { Refusal }
-import ./report { Question }
 import ./warnings
 
 data Row { chamber: Text, celsius: F64, days: F64, value: F64 }
@@ -30,12 +29,7 @@ fn outcome_of(rows: [Row], asked: Question) -> Outcome {
   }
 
   fit = arrhenius.fit(measurements.read(text)) catch Refusal(reason) { return :refused(reason) }
-  predicted = prediction.predict(
-    fit, asked.shelf, asked.loss, asked.confidence,
-  ) catch Refusal(reason) {
-    return :refused(reason)
-  }
-
+  predicted = prediction.predict(fit, asked) catch Refusal(reason) { return :refused(reason) }
   messages = warnings.find(fit, predicted, asked.shelf).map(warning => warning.message())
   :answered(predicted, messages.sorted())
 }

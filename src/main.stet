@@ -4,9 +4,9 @@ import io
 import system
 import ./arrhenius
 import ./measurements { Celsius, Problem }
-import ./prediction { Loss }
+import ./prediction { Loss, Question }
 import ./refusal { Refusal }
-import ./report { Question }
+import ./report
 import ./student { Confidence }
 
 // Predicts a paper's shelf life from samples aged in heated chambers.

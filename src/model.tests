@@ -4,9 +4,9 @@ import random
 import ./arrhenius
 import ./helpers { sped_up, varied_question, varied_study }
 import ./measurements { Chamber, Sample }
-import ./prediction { Interval }
+import ./prediction { Interval, Question }
 import ./refusal { Refusal }
-import ./report { Question }
+import ./report
 import ./student
 
 data Reading { x: F64, y: F64, variance: F64 }
@@ -133,7 +133,7 @@ fn wider_t(chambers: [Chamber], line: Textbook, confidence: F64) -> F64 {
 
 fn expect_as_modeled(chambers: [Chamber], asked: Question) {
   fit = arrhenius.fit(chambers)
-  predicted = prediction.predict(fit, asked.shelf, asked.loss, asked.confidence)
+  predicted = prediction.predict(fit, asked)
 
   line = arrhenius_line(chambers)
   t = wider_t(chambers, line, asked.confidence)

@@ -12,6 +12,7 @@ const days_per_year = 365.25
 // In percent of the starting value.
 pub type Loss = F64 where 0.0 < it < 100.0, "has to be a percentage, above 0 and below 100"
 
+pub data Question { shelf: Celsius, loss: Loss, confidence: Confidence }
 pub data Interval { low: F64, estimate: F64, high: F64 }
 
 pub type Prediction {
@@ -77,17 +78,17 @@ spec fn reaches(interval: Interval, estimate: F64, margin: F64) -> Bool {
     and interval.high == estimate + margin
 }
 
-pub fn predict(fit: Fit, shelf: Celsius, loss: Loss, confidence: Confidence) -> Prediction {
-  claim (fails Refusal.unclear_decay) == may_be_scatter(fit, confidence)
+pub fn predict(fit: Fit, question: Question) -> Prediction {
+  claim (fails Refusal.unclear_decay) == may_be_scatter(fit, question.confidence)
   claim if succeeds {
-    identical(result.sample_t, factor_by_samples(fit, confidence))
+    identical(result.sample_t, factor_by_samples(fit, question.confidence))
   }
 
   // The life is the one for this shelf and loss. Its interval comes from the line's variance at the
   // shelf, by the wider of the two factors.
   claim if succeeds {
-    center = log_life(fit, shelf, loss)
-    margin = log_life_margin(fit, shelf, confidence)
+    center = log_life(fit, question.shelf, question.loss)
+    margin = log_life_margin(fit, question.shelf, question.confidence)
     result.years.estimate == center.exp()
       and result.years.low == (center - margin).exp()
       and result.years.high == (center + margin).exp()
@@ -95,7 +96,7 @@ pub fn predict(fit: Fit, shelf: Celsius, loss: Loss, confidence: Confidence) -> 
 
   // The energy comes from the slope and ln A from the intercept, by the same factor.
   claim if succeeds {
-    factor = wider_factor(fit, confidence)
+    factor = wider_factor(fit, question.confidence)
     energy_error = 0.008314462618 * fit.line.slope_variance.sqrt()
     reaches(result.energy, -fit.line.slope * 0.008314462618, factor * energy_error)
       and reaches(result.log_factor, fit.line.height_at(0), factor * fit.line.variance_at(0).sqrt())
@@ -103,16 +104,16 @@ pub fn predict(fit: Fit, shelf: Celsius, loss: Loss, confidence: Confidence) -> 
 
   var by_samples = 0.0
   if fit.sample_freedom > 0 {
-    by_samples = student.critical_value(confidence, fit.sample_freedom)
+    by_samples = student.critical_value(question.confidence, fit.sample_freedom)
     if not is_clear_at_two_temperatures(fit.rates, by_samples) { fail Refusal.unclear_decay }
   }
 
   line = fit.line
-  multiplier = coverage_factor(fit, confidence, by_samples)
+  multiplier = coverage_factor(fit, question.confidence, by_samples)
 
   // The loss is reached when rate × days is this.
-  decayed = -(-loss / 100.0).log1p()
-  x = arrhenius.reciprocal_kelvin(shelf)
+  decayed = -(-question.loss / 100.0).log1p()
+  x = arrhenius.reciprocal_kelvin(question.shelf)
   log_years = around(
     (decayed / days_per_year).ln() - line.height_at(x),
     multiplier * line.variance_at(x).sqrt(),

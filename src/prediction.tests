@@ -1,7 +1,7 @@
 import math
 import random
 import ./helpers {
-  chamber_of, exact_chamber, noisy_chamber, true_rate, varied_question, varied_study,
+  chamber_of, exact_chamber, loss_question, noisy_chamber, true_rate, varied_question, varied_study,
 }
 import ./measurements { Chamber }
 
@@ -11,7 +11,7 @@ type Percent = Int where 1 <= it <= 99
 
 test "exact data gives the time that the loss takes" (energy: Energy, shelf: Shelf, loss: Percent) {
   chambers = [60.0, 75.0, 90.0].map(oven => exact_chamber(oven, true_rate(F64(energy), oven)))
-  prediction = predict(arrhenius.fit(chambers), F64(shelf), F64(loss), 95)
+  prediction = predict(arrhenius.fit(chambers), loss_question(F64(shelf), F64(loss)))
 
   days = prediction.years.estimate * 365.25
   percent_left = 100.0 * (-true_rate(F64(energy), F64(shelf)) * days).exp()
@@ -28,7 +28,7 @@ fn scattered_chamber(celsius: F64, rate: F64) -> Chamber {
 }
 
 fn log_margin(chambers: [Chamber], shelf: F64) -> F64 {
-  years = predict(arrhenius.fit(chambers), shelf, 50, 95).years
+  years = predict(arrhenius.fit(chambers), loss_question(shelf)).years
   (years.high / years.low).ln() / 2.0
 }
 
@@ -103,7 +103,7 @@ test "where scatter shows, no interval is narrower than ovens that differ by 5% 
     if freedom == 0 { continue }
     asked = varied_question(edit rng)
     fit = arrhenius.fit(chambers) catch Refusal(_) { continue }
-    found = predict(fit, asked.shelf, asked.loss, asked.confidence) catch Refusal(_) { continue }
+    found = predict(fit, asked) catch Refusal(_) { continue }
     answered += 1
 
     doubt = oven_doubt(chambers)
@@ -117,10 +117,10 @@ test "where scatter shows, no interval is narrower than ovens that differ by 5% 
 
 test "a life that no float can hold is refused" {
   chambers = [scattered_chamber(70, 0.01), scattered_chamber(90, 0.06)]
-  expect predict(arrhenius.fit(chambers), -273, 50, 95) fails :unbounded_life
+  expect predict(arrhenius.fit(chambers), loss_question(-273)) fails :unbounded_life
 
   too_close = [scattered_chamber(80, 0.01), scattered_chamber(80.000001, 0.011)]
-  expect predict(arrhenius.fit(too_close), 20, 50, 95) fails :unbounded_life
+  expect predict(arrhenius.fit(too_close), loss_question(20)) fails :unbounded_life
 }
 
 // Simulated studies of a paper whose truth is known. `scatter` is that of a sample's logarithm, and
@@ -157,7 +157,7 @@ test "one oven with room controls seldom gets a life, since it would be wrong" {
   var rng = random.new(1), predicted = 0
   for _ in 0..2000 {
     chambers = [23.0, 90.0].map(oven => noisy_chamber(oven, 5, 60, edit rng))
-    _ = predict(arrhenius.fit(chambers), 20, 50, 95) catch Refusal(_) { continue }
+    _ = predict(arrhenius.fit(chambers), loss_question(20)) catch Refusal(_) { continue }
     predicted += 1
   }
 
@@ -175,7 +175,7 @@ test "a 95% interval holds the true life in 95% of studies or more, but not in a
   for _ in 0..2000 {
     chambers = study.ovens.map(oven => simulated_chamber(study, oven, edit rng))
     fit = arrhenius.fit(chambers) catch :no_decay(_) { continue }
-    years = predict(fit, 20, 50, 95).years
+    years = predict(fit, loss_question(20)).years
     predicted += 1
     if years.low <= true_years <= years.high { held += 1 }
   }
@@ -201,9 +201,13 @@ fn coverage_of(study: Study, confidence: Confidence) -> Coverage {
   for _ in 0..2000 {
     chambers = study.ovens.map(oven => simulated_chamber(study, oven, edit rng))
     fit = arrhenius.fit(chambers) catch :no_decay(_) { continue }
-    answers.push(shelves.map(shelf => predict(fit, shelf, 10, confidence)) catch :unclear_decay {
-      continue
-    })
+    answers.push(
+      shelves.map(
+        shelf => predict(fit, loss_question(shelf, 10, confidence))
+      ) catch :unclear_decay {
+        continue
+      }
+    )
   }
 
   Coverage {

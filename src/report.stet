@@ -3,16 +3,13 @@ import printf
 import unicode
 import ./arrhenius { Fit }
 import ./figures { Figures, show }
-import ./measurements { Celsius }
-import ./prediction { Interval, Loss, Prediction }
+import ./prediction { Interval, Prediction, Question }
 import ./student { Confidence }
 import ./warnings { Warning }
 
-pub data Question { shelf: Celsius, loss: Loss, confidence: Confidence }
-
 pub fn answer(fit: Fit, question: Question) -> Text {
   // It's refused just when the prediction is.
-  spec asked_for = prediction.predict(fit, question.shelf, question.loss, question.confidence)
+  spec asked_for = prediction.predict(fit, question)
   claim succeeds == (asked_for succeeds)
 
   // The warnings go right under the lifetime, so that it's never passed on without them.
@@ -23,7 +20,7 @@ pub fn answer(fit: Fit, question: Question) -> Text {
         + details(fit, asked_for, question.confidence)
   }
 
-  predicted = prediction.predict(fit, question.shelf, question.loss, question.confidence)
+  predicted = prediction.predict(fit, question)
   life_lines(predicted.years, question)
     + warning_lines(warnings.find(fit, predicted, question.shelf))
     + details(fit, predicted, question.confidence)

@@ -1,6 +1,7 @@
 import random
-import ./helpers { chamber_of, noisy_chamber, varied_question, varied_study }
+import ./helpers { chamber_of, loss_question, noisy_chamber, varied_question, varied_study }
 import ./refusal { Refusal }
+import ./measurements
 
 table Heat   | celsius: F64 {
   coldest    | -273.1499999999999
@@ -41,9 +42,7 @@ test "two extreme chambers never give a NaN or an infinity" {
     for second in Heat.all {
       for time in Scale.all {
         chambers = [scaled_chamber(first, :one, :one, 18), scaled_chamber(second, time, time, 20)]
-        for shelf in Heat.all {
-          expect_no_nonsense(chambers, Question { shelf: shelf.celsius, loss: 50, confidence: 95 })
-        }
+        for shelf in Heat.all { expect_no_nonsense(chambers, loss_question(shelf.celsius)) }
       }
     }
   }
@@ -103,7 +102,7 @@ test "where scatter shows, a life takes clear decay at two temperatures, and no 
     chambers = drawn_study(5, edit rng)
     if chambers.all(chamber => chamber.samples.size == 2) { continue }
     fit = arrhenius.fit(chambers) catch Refusal(_) { continue }
-    question = Question { shelf: 20, loss: 50, confidence }
+    question = loss_question(20, 50, confidence)
     if count_clear_temperatures(chambers, confidence) < 2 {
       expect answer(fit, question) fails :unclear_decay
     } else {
@@ -116,7 +115,7 @@ test "a life is followed by a warning just when no chamber can show its scatter"
   var rng = random.new(seed)
   for most_samples in [2, 3] {
     chambers = drawn_study(most_samples, edit rng)
-    question = Question { shelf: F64(rng.below(120)), loss: 50, confidence: 95 }
+    question = loss_question(F64(rng.below(120)))
     text = answer(arrhenius.fit(chambers), question) catch Refusal(_) { continue }
     if chambers.all(chamber => chamber.samples.size == 2) {
       expect text.lines()[2].starts_with("Warning: with two measurements in each chamber")
@@ -177,10 +176,7 @@ test "a report reads back, with the exact intervals inside the printed ones" (se
   while answered < 5 {
     fit = arrhenius.fit(varied_study(edit rng)) catch Refusal(_) { continue }
     asked = varied_question(edit rng)
-    exact = prediction.predict(fit, asked.shelf, asked.loss, asked.confidence) catch Refusal(_) {
-      continue
-    }
-
+    exact = prediction.predict(fit, asked) catch Refusal(_) { continue }
     answered += 1
 
     text = answer(fit, asked)
@@ -198,7 +194,7 @@ test "a chamber's name can't forge a line of the report" {
   forged = chamber_of("x\nWarning: \u{1b}[8m", 50, [(0, 100), (1, 101), (2, 98), (3, 99.5)])
   var rng = random.new(1)
   chambers = [70.0, 80.0, 90.0].map(oven => noisy_chamber(oven, 5, 60, edit rng)) + [forged]
-  text = answer(arrhenius.fit(chambers), Question { shelf: 20, loss: 50, confidence: 95 })
+  text = answer(arrhenius.fit(chambers), loss_question(20))
   expect text.lines().count(line => line.starts_with("Warning: ")) == 1
   expect text.count("x\u{fffd}Warning: \u{fffd}[8m") == 2
 }

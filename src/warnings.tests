@@ -1,10 +1,10 @@
 import random
-import ./helpers { chamber_of, exact_chamber, sped_up, true_rate }
+import ./helpers { chamber_of, exact_chamber, loss_question, sped_up, true_rate }
 import ./measurements { Chamber }
 
 fn warnings_for(chambers: [Chamber], shelf: F64 = 20.0) -> List<Warning> {
   fit = arrhenius.fit(chambers)
-  find(fit, prediction.predict(fit, shelf, 50, 95), shelf)
+  find(fit, prediction.predict(fit, loss_question(shelf)), shelf)
 }
 
 fn good_chambers() -> List<Chamber> {
@@ -116,7 +116,10 @@ test "the life at a chamber's temperature is never far from what it showed, unle
   for _ in 0..20 {
     fit = arrhenius.fit(study_with_a_stray(edit rng)) catch :energy_not_positive { continue }
     for rate in fit.rates {
-      predicted = prediction.predict(fit, rate.celsius, 50, 95) catch :unclear_decay { continue }
+      predicted = prediction.predict(fit, loss_question(rate.celsius)) catch :unclear_decay {
+        continue
+      }
+
       if find(fit, predicted, rate.celsius).has(:barely_aged(rate.chamber)) { continue }
       shown_years = F64(2).ln() / rate.per_day / 365.25
       expect predicted.years.low / 3.0 < shown_years < predicted.years.high * 3.0
