@@ -52,14 +52,14 @@ pub fn varied_study(edit rng: random.Rng) -> List<Chamber> {
 }
 
 pub fn loss_question(shelf: F64, loss: F64 = 50.0, confidence: F64 = 95.0) -> Question {
-  Question { shelf, loss, confidence }
+  Question { shelf, end: :loss(loss), confidence }
 }
 
 // From a freezer to above every oven, for any loss, and at levels from 50% to 99.9%.
 pub fn varied_question(edit rng: random.Rng) -> Question {
   Question {
     shelf: F64(rng.below(1500) - 400) / 10.0,
-    loss: F64(1 + rng.below(999)) / 10.0,
+    end: :loss(F64(1 + rng.below(999)) / 10.0),
     confidence: F64(500 + rng.below(500)) / 10.0,
   }
 }

@@ -1,10 +1,12 @@
-// paperlife FILE --shelf CELSIUS --loss PERCENT [--confidence PERCENT]
+// paperlife FILE --shelf CELSIUS (--loss PERCENT | --until VALUE) [--start VALUE]
+//   [--confidence PERCENT]
 import cli
 import io
 import system
 import ./arrhenius
-import ./measurements { Celsius, Problem }
-import ./prediction { Loss, Question }
+import ./lifespan { End, Loss }
+import ./measurements { Celsius, Problem, Value }
+import ./prediction { Question }
 import ./refusal { Refusal }
 import ./report
 import ./student { Confidence }
@@ -13,19 +15,39 @@ import ./student { Confidence }
 data Options {
   file: cli.FileOrDash,  // a CSV file with columns chamber,celsius,days,value, or - for stdin
   shelf: Celsius,  // the temperature at which the paper will be kept
-  loss: Loss,  // how much of the starting value may be lost
+  loss: Loss?,  // how much of the starting value may be lost (give this or --until)
+  until: Value?,  // the value at which the paper's life ends (give this or --loss)
+  start: Value?,  // the paper's value today
   confidence: Confidence = 95.0,  // the confidence level of the intervals
-}
+} where (loss is none) != (until is none), "give exactly one of --loss and --until"
 
 Options is cli.Cli {
   file as "FILE",
   shelf as "--shelf CELSIUS",
   loss as "--loss PERCENT",
+  until as "--until VALUE",
+  start as "--start VALUE",
   confidence as "--confidence PERCENT"
 }
 
-// Whatever is printed answers the shelf, loss and confidence on the command line, from the fit of
-// the measurements that were read.
+fn Options.question(self) -> Question {
+  claim result.shelf == @shelf and result.start == @start and result.confidence == @confidence
+  claim match result.end {
+    :loss(loss) => @loss == loss
+    :until(value) => @until == value
+  }
+
+  end: End = match (@loss, @until) {
+    (some(loss), none) => :loss(loss)
+    (none, some(value)) => :until(value)
+    else => panic("there's exactly one end")
+  }
+
+  Question { shelf: @shelf, start: @start, end, confidence: @confidence }
+}
+
+// Whatever is printed answers the question on the command line, from the fit of the measurements
+// that were read.
 claim before io.write_stdout(text) {
   any cli.read<Options>(_, _, _, _, _) returned options {
     any io.Reader.read_all returned input { is_answer(text, input, options) }
@@ -33,10 +55,9 @@ claim before io.write_stdout(text) {
 }
 
 spec fn is_answer(text: [u8], input: [u8], options: Options) -> Bool {
-  asked = Question { shelf: options.shelf, loss: options.loss, confidence: options.confidence }
   measurements.read(input) returns chambers
     and arrhenius.fit(chambers) returns fit
-    and report.answer(fit, asked) returns answer
+    and report.answer(fit, options.question()) returns answer
     and text == answer.bytes
 }
 
@@ -59,8 +80,7 @@ fn run(options: Options) {
   }
 
   chambers = measurements.read(io.reader_or_stdin(options.file.path()).read_all())
-  question = Question { shelf: options.shelf, loss: options.loss, confidence: options.confidence }
-  io.write_stdout(report.answer(arrhenius.fit(chambers), question))
+  io.write_stdout(report.answer(arrhenius.fit(chambers), options.question()))
 }
 
 fn complain(exit_code: u8, message: Str) -> u8 {

@@ -114,6 +114,7 @@ test "a missing or impossible option exits with 2" with scenarios {
     "--shelf inf --loss 50",
     "--shelf 20 --loss 0",
     "--shelf 20 --loss 100",
+    "--shelf 20 --start 60",
     "--shelf 20 --loss 50 --confidence 0.95",
     "--shelf 20 --loss 50 --confidence 100",
   )
@@ -444,5 +445,53 @@ test "a chamber can get all three of its warnings, ahead of the one about the sh
   with_tool(() => {
     expect run_command("- --shelf 95 --loss 5", input: header + controls + controls + four_ovens)
       == CommandResult { stdout: expected }
+  })
+}
+
+test "there has to be exactly one end" with scenarios {
+  ends = each("", " --loss 50 --until 300")
+  with_tool(() => {
+    expect run_command("tensile.csv --shelf 20{ends}") == CommandResult {
+      exit_code: 2,
+      stderr: "paperlife: give exactly one of --loss and --until (see --help)\n",
+    }
+  })
+}
+
+test "a start or an end has to be finite and above zero" with scenarios {
+  (others, option) =
+    each(("--start 60", "--until"), ("--until 30", "--start"), ("--loss 50", "--start"))
+  value = each("0", "-0", "-5", "1e-999", "1e999", "inf", "nan", "many")
+  reason = if value is "0" | "-0" | "-5" | "1e-999" {
+    "{option}: has to be above 0"
+  } else {
+    "{option} has to be a number, such as 0.5 or 1e-8"
+  }
+
+  with_tool(() => {
+    expect run_command("tensile.csv --shelf 20 {others} {option} {value}")
+      == CommandResult { exit_code: 2, stderr: "paperlife: {reason} (see --help)\n" }
+  })
+}
+
+test "in first-order decay, falling to half of a given start is losing half" with scenarios {
+  with_tool(() => {
+    by_loss = run_command("tensile.csv --shelf 20 --loss 50")
+    expect run_command("tensile.csv --shelf 20 --loss 50 --start 7") == by_loss
+
+    expected = by_loss.stdout
+      .replace("50% is lost", "the value falls to 30.0625")
+      .replace("Activation", "Starting value: 60.125 (given)\nActivation")
+    expect run_command("tensile.csv --shelf 20 --start 60.125 --until 30.0625")
+      == CommandResult { stdout: expected }
+  })
+}
+
+test "the end has to be below a given start" with scenarios {
+  (shelf, until) = each((20, "60"), (20, "60.001"), (-273, "60"))
+  with_tool(() => {
+    expect run_command("tensile.csv --shelf {shelf} --start 60 --until {until}")
+      == refused("the paper may already be at the --until value")
+    expect run_command("tensile.csv --shelf 20 --start 60 --until 59.99999999999999").exit_code == 0
   })
 }

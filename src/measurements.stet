@@ -8,7 +8,7 @@ pub type Celsius = F64
   where it > -273.15 and it.is_finite(), "has to be above absolute zero, which is -273.15"
 
 pub type Days = F64 where it >= 0.0
-pub type Value = F64 where it > 0.0
+pub type Value = F64 where it > 0.0, "has to be above 0"
 
 pub data Sample { days: Days, value: Value }
 pub data Chamber { name: Text, celsius: Celsius, samples: List<Sample> = [] }

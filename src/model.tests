@@ -3,6 +3,7 @@
 import random
 import ./arrhenius
 import ./helpers { sped_up, varied_question, varied_study }
+import ./lifespan { End }
 import ./measurements { Chamber, Sample }
 import ./prediction { Interval, Question }
 import ./refusal { Refusal }
@@ -131,6 +132,16 @@ fn wider_t(chambers: [Chamber], line: Textbook, confidence: F64) -> F64 {
   candidates.max() else panic("a study with nothing to spare is refused")
 }
 
+// The rate times the days, from the start to the end.
+fn decay_to(end: End, start: F64) -> F64 {
+  last = match end {
+    :loss(loss) => start * (1.0 - loss / 100.0)
+    :until(value) => value
+  }
+
+  (start / last).ln()
+}
+
 fn expect_as_modeled(chambers: [Chamber], asked: Question) {
   fit = arrhenius.fit(chambers)
   predicted = prediction.predict(fit, asked)
@@ -138,7 +149,7 @@ fn expect_as_modeled(chambers: [Chamber], asked: Question) {
   line = arrhenius_line(chambers)
   t = wider_t(chambers, line, asked.confidence)
   x = x_of(asked.shelf)
-  years = -(1.0 - asked.loss / 100.0).ln() / (line.a + line.b * x).exp() / 365.25
+  years = decay_to(asked.end, asked.start else 1.0) / (line.a + line.b * x).exp() / 365.25
   log_years = Interval {
     low: predicted.years.low.ln(),
     estimate: predicted.years.estimate.ln(),

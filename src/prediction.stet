@@ -3,20 +3,27 @@ part margins
 
 import ./arrhenius { Fit }
 import ./decay { Rate }
-import ./measurements { Celsius }
+import ./lifespan { End }
+import ./measurements { Celsius, Value }
 import ./refusal { Refusal }
 import ./student { Confidence }
 
-const days_per_year = 365.25
-
-// In percent of the starting value.
-pub type Loss = F64 where 0.0 < it < 100.0, "has to be a percentage, above 0 and below 100"
-
-pub data Question { shelf: Celsius, loss: Loss, confidence: Confidence }
+pub data Question { shelf: Celsius, start: Value? = none, end: End, confidence: Confidence }
 pub data Interval { low: F64, estimate: F64, high: F64 }
+
+// The paper's value today.
+pub type Start = not_needed | given(Value)
+
+fn Start.interval(self) -> Interval {
+  match self {
+    :not_needed => around(100, 0)  // Every start has the same life, so call it 100%.
+    :given(value) => around(value, 0)
+  }
+}
 
 pub type Prediction {
   pub readonly years: Interval,
+  pub readonly start: Start,
   pub readonly energy: Interval,      // in kJ/mol
   pub readonly log_factor: Interval,  // ln(A), where A is per day
   pub readonly sample_t: F64,         // the t that judged clear decay, or 0 if no scatter shows
@@ -61,10 +68,18 @@ spec fn wider_factor(fit: Fit, confidence: Confidence) -> F64 {
   max(factor_by_samples(fit, confidence), factor_by_chambers(fit, confidence))
 }
 
-// The logarithm of the years that it takes to lose `loss` percent, at the line's rate for the
-// shelf.
-spec fn log_life(fit: Fit, shelf: Celsius, loss: Loss) -> F64 {
-  (-(-loss / 100.0).log1p() / 365.25).ln() - fit.line.height_at(1.0 / (shelf + 273.15))
+// The logarithm of the years from `start` to the question's end, at the line's rate for the shelf.
+spec fn log_life(fit: Fit, question: Question, start: F64) -> F64 {
+  at_unit_rate = match question.end {
+    :loss(loss) => (-(-loss / 100.0).log1p() / 365.25).ln()
+    :until(value) => {
+      excess = (start - value) / value
+      log_ratio = if excess.is_finite() { excess.log1p() } else { start.ln() - value.ln() }
+      (log_ratio / 365.25).ln()
+    }
+  }
+
+  at_unit_rate - fit.line.height_at(1.0 / (question.shelf + 273.15))
 }
 
 // How far the life's interval reaches to each side of that logarithm.
@@ -84,10 +99,10 @@ pub fn predict(fit: Fit, question: Question) -> Prediction {
     identical(result.sample_t, factor_by_samples(fit, question.confidence))
   }
 
-  // The life is the one for this shelf and loss. Its interval comes from the line's variance at the
-  // shelf, by the wider of the two factors.
+  // The life is the one for this shelf, start and end. Its interval comes from the line's variance
+  // at the shelf, by the wider of the two factors.
   claim if succeeds {
-    center = log_life(fit, question.shelf, question.loss)
+    center = log_life(fit, question, result.start.interval().estimate)
     margin = log_life_margin(fit, question.shelf, question.confidence)
     result.years.estimate == center.exp()
       and result.years.low == (center - margin).exp()
@@ -108,14 +123,16 @@ pub fn predict(fit: Fit, question: Question) -> Prediction {
     if not is_clear_at_two_temperatures(fit.rates, by_samples) { fail Refusal.unclear_decay }
   }
 
+  start = start_of(question)
+  starts = start.interval()
+  if question.end is :until(value) and value >= starts.low { fail Refusal.already_there }
+
   line = fit.line
   multiplier = coverage_factor(fit, question.confidence, by_samples)
 
-  // The loss is reached when rate × days is this.
-  decayed = -(-question.loss / 100.0).log1p()
   x = arrhenius.reciprocal_kelvin(question.shelf)
   log_years = around(
-    (decayed / days_per_year).ln() - line.height_at(x),
+    lifespan.log_years(starts.estimate, question.end) - line.height_at(x),
     multiplier * line.variance_at(x).sqrt(),
   )
   years = Interval {
@@ -132,7 +149,12 @@ pub fn predict(fit: Fit, question: Question) -> Prediction {
     fail Refusal.unbounded_life
   }
 
-  Prediction { years, energy, log_factor, sample_t: by_samples }
+  Prediction { years, start, energy, log_factor, sample_t: by_samples }
+}
+
+fn start_of(question: Question) -> Start {
+  if question.end is :loss(_) { return :not_needed }
+  :given(question.start else fail Refusal.unknown_start)
 }
 
 // A chamber's decay is clear if its rate is more than `t` times its standard error.

@@ -8,6 +8,8 @@ pub type Refusal =
   | nothing_to_spare
   | energy_not_positive
   | unclear_decay
+  | unknown_start
+  | already_there
   | unbounded_life
   | out_of_range
 
@@ -25,6 +27,8 @@ pub fn Refusal.message(self) -> Text {
       "the fitted activation energy is zero or negative, so heat doesn't speed this aging"
     :unclear_decay => "decay is clear of the scatter at fewer than two temperatures: "
       + "age the samples longer, or add a chamber"
+    :unknown_start => "the starting value can't be estimated: give --start"
+    :already_there => "the paper may already be at the --until value"
     :unbounded_life =>
       "the shelf life's interval is beyond the range of numbers: the data can't reach that far"
     :out_of_range => "the numbers are too large or too small to work with"

@@ -27,24 +27,36 @@ pub fn answer(fit: Fit, question: Question) -> Text {
 }
 
 fn life_lines(years: Interval, question: Question) -> Text {
-  // They open with the shelf and loss that were asked for.
-  claim result.starts_with(
-    "Shelf life at {question.shelf.text()} °C, until {question.loss.text()}% is lost:\n"
-  )
+  // They open with the shelf and end that were asked for.
+  spec opening = "Shelf life at {question.shelf.text()} °C, until "
+  claim match question.end {
+    :loss(loss) => result.starts_with("{opening}{loss.text()}% is lost:\n")
+    :until(value) => result.starts_with("{opening}the value falls to {value.text()}:\n")
+  }
 
   // The prover can't follow a float that's interpolated without `text`.
+  end = match question.end {
+    :loss(loss) => "{loss.text()}% is lost"
+    :until(value) => "the value falls to {value.text()}"
+  }
+
   """
-    Shelf life at {question.shelf.text()} °C, until {question.loss.text()}% is lost:
-      {with_interval(years, 3, "years", question.confidence)}
+    Shelf life at {question.shelf.text()} °C, until {end}:
+      {with_interval(years, 3, " years", question.confidence)}
 
     """
 }
 
 fn details(fit: Fit, predicted: Prediction, confidence: Confidence) -> Text {
+  start_line = match predicted.start {
+    :not_needed => ""
+    :given(value) => "Starting value: {value} (given)\n"
+  }
+
   """
 
-    Activation energy: {with_interval(predicted.energy, 4, "kJ/mol", confidence)}
-    ln A: {with_interval(predicted.log_factor, 4, "for A per day", confidence)}
+    {start_line}Activation energy: {with_interval(predicted.energy, 4, " kJ/mol", confidence)}
+    ln A: {with_interval(predicted.log_factor, 4, " for A per day", confidence)}
     Correlation of slope and intercept: {fit.line.correlation().to_fixed(5)}
 
     {rate_table(fit)}
@@ -67,7 +79,7 @@ fn warning_line(warning: Warning) -> Text {
 // The ends are rounded outward, so that rounding never narrows an interval.
 fn with_interval(interval: Interval, count: Figures, unit: Str, confidence: Confidence) -> Text {
   ends = "{show(interval.low, count, :down)} to {show(interval.high, count, :up)}"
-  "{show(interval.estimate, count)} {unit} ({confidence}% interval: {ends})"
+  "{show(interval.estimate, count)}{unit} ({confidence}% interval: {ends})"
 }
 
 fn rate_table(fit: Fit) -> Text {

@@ -181,7 +181,13 @@ test "a report reads back, with the exact intervals inside the printed ones" (se
 
     text = answer(fit, asked)
     expect number_between(text, "Shelf life at ", " °C") == asked.shelf
-    expect number_between(text, "until ", "% is lost") == asked.loss
+    match asked.end {
+      :loss(loss) => { expect number_between(text, "until ", "% is lost") == loss }
+      :until(value) => {
+        expect number_between(text, "until the value falls to ", ":") == value
+      }
+    }
+
     expect_reads_back(text, "  ", exact.years, 3, asked.confidence)
     expect_reads_back(text, "Activation energy: ", exact.energy, 4, asked.confidence)
     expect_reads_back(text, "ln A: ", exact.log_factor, 4, asked.confidence)
