@@ -1,5 +1,5 @@
 // Fits the Arrhenius law, ln(rate) = ln(A) - energy / (R × kelvin), to the chambers' rates.
-import ./decay { Rate }
+import ./decay { LogStart, Rate }
 import ./measurements { Celsius, Chamber }
 import ./refusal { Refusal }
 import ./regression { Line, Point }
@@ -13,6 +13,7 @@ pub type Fit {
   pub readonly rates: List<Rate>,
   pub readonly sample_freedom: Int,   // degrees of freedom for the scatter within the chambers
   pub readonly chamber_freedom: Int,  // and for the chambers' scatter around the line
+  pub readonly log_start: LogStart?,  // from the day-0 readings, if there are any
 }
   claim @line.slope < 0.0 and energy_of(@line) > 0.0
   claim @rates.size >= 2 and @chamber_freedom == @rates.size - 2
@@ -45,6 +46,10 @@ pub fn fit(chambers: [Chamber]) -> Fit {
     result.sample_freedom == chambers.sum(chamber => chamber.samples.size - 2)
   }
 
+  claim if succeeds {
+    (result.log_start is not none) == decay.has_unaged_sample(chambers)
+  }
+
   first = chambers.first() else fail Refusal.no_measurements
   if chambers.all(chamber => chamber.celsius == first.celsius) { fail Refusal.single_temperature }
 
@@ -55,7 +60,13 @@ pub fn fit(chambers: [Chamber]) -> Fit {
   points = points_of(measured.rates)
   line = line_through(points, max(chamber_variance(points), least_chamber_variance))
   if not (decay.is_falling(line) and energy_of(line) > 0.0) { fail Refusal.energy_not_positive }
-  Fit { line, rates: measured.rates, sample_freedom: measured.freedom, chamber_freedom }
+  Fit {
+    line,
+    rates: measured.rates,
+    sample_freedom: measured.freedom,
+    chamber_freedom,
+    log_start: measured.log_start,
+  }
 }
 
 // A chamber that has clearly aged is weighed as if its error were at most this, however far it is

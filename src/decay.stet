@@ -22,9 +22,12 @@ const max_relative_error = 0.25
 
 pub fn Rate.has_barely_aged(self) -> Bool { @relative_error > max_relative_error }
 
+// The logarithm of the paper's starting value, with its standard error.
+pub data LogStart { mean: F64, error: F64 }
+
 // `freedom` is the number of samples beyond the two that each chamber's line needs. It's 0 if
 // nothing shows the samples' scatter, and then each `relative_error` is only that of rounding.
-pub data Decay { rates: List<Rate>, freedom: Int }
+pub data Decay { rates: List<Rate>, freedom: Int, log_start: LogStart? }
 
 // True if there's one rate for each chamber, in order, with its name, temperature, sample count and
 // whether its samples are all repeated.
@@ -52,6 +55,12 @@ pub spec fn can_show_scatter(chamber: Chamber) -> Bool {
   }
 }
 
+pub spec fn has_unaged_sample(chambers: [Chamber]) -> Bool {
+  any chamber in chambers {
+    any sample in chamber.samples { sample.days == 0.0 }
+  }
+}
+
 // Each chamber has its own starting value. They share one estimate of the samples' scatter, so that
 // a chamber whose few samples line up by luck doesn't outweigh the others.
 pub fn measure(chambers: [Chamber]) -> Decay {
@@ -63,6 +72,10 @@ pub fn measure(chambers: [Chamber]) -> Decay {
   claim if succeeds { are_rates_of(result.rates, chambers) }
   claim if succeeds and result.freedom > 0 {
     result.freedom == chambers.sum(chamber => chamber.samples.size - 2)
+  }
+
+  claim if succeeds {
+    (result.log_start is not none) == has_unaged_sample(chambers)
   }
 
   lines = chambers.map(chamber => falling_line(chamber))
@@ -86,7 +99,22 @@ pub fn measure(chambers: [Chamber]) -> Decay {
     })
   }
 
-  Decay { rates, freedom }
+  Decay { rates, freedom, log_start: estimate_start(chambers, scatter) }
+}
+
+// A few day-0 readings can agree by luck, so their scatter is taken as at least the pooled one.
+fn estimate_start(chambers: [Chamber], pooled_scatter: F64) -> LogStart? {
+  claim (result is not none) == has_unaged_sample(chambers)
+
+  unaged = chambers.flat_map(chamber => chamber.samples.filter(sample => sample.days == 0.0))
+  if unaged.is_empty() { return none }
+
+  logs = unaged.map(sample => sample.value.ln())
+  count = F64(logs.size)
+  mean = math.sum(logs) / count
+  squares = math.sum_of(logs, log => (log - mean).powi(2))
+  own_scatter = if logs.size > 1 { (squares / (count - 1.0)).sqrt() } else { 0.0 }
+  LogStart { mean, error: max(own_scatter, pooled_scatter) / count.sqrt() }
 }
 
 fn has_third_reading(chamber: Chamber) -> Bool {

@@ -55,11 +55,14 @@ pub fn loss_question(shelf: F64, loss: F64 = 50.0, confidence: F64 = 95.0) -> Qu
   Question { shelf, end: :loss(loss), confidence }
 }
 
-// From a freezer to above every oven, for any loss, and at levels from 50% to 99.9%.
+// From a freezer to above every oven, for any loss or until a value, with or without a start, and
+// at levels from 50% to 99.9%.
 pub fn varied_question(edit rng: random.Rng) -> Question {
+  amount = F64(1 + rng.below(999)) / 10.0
   Question {
     shelf: F64(rng.below(1500) - 400) / 10.0,
-    end: :loss(F64(1 + rng.below(999)) / 10.0),
+    start: if rng.below(3) == 0 { 20.0 + 100.0 * rng.float() } else { none },
+    end: if rng.below(2) == 0 { :loss(amount) } else { :until(amount / 2.0) },
     confidence: F64(500 + rng.below(500)) / 10.0,
   }
 }

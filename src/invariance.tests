@@ -61,48 +61,63 @@ fn expect_same(found: Outcome, expected: Outcome) {
   }
 }
 
-// Draws studies until five have had a life, and checks that `rewrite` changes no outcome.
-fn expect_unchanged(seed: u64, rewrite: fn([Chamber], edit random.Rng) -> List<Row>) {
+// A file's rows, and what's asked of them.
+data Run { rows: List<Row>, asked: Question }
+
+// Draws studies until five have had a life, and checks that `rewrite` changes no outcome. It
+// returns none to have another study drawn.
+fn expect_unchanged(seed: u64, rewrite: fn([Chamber], Question, edit random.Rng) -> Run?) {
   var rng = random.new(seed), answered = 0
   while answered < 5 {
     chambers = varied_study(edit rng)
     asked = varied_question(edit rng)
+    rewritten = rewrite(chambers, asked, edit rng) else continue
     original = outcome_of(rows_of(chambers), asked)
-    expect_same(outcome_of(rewrite(chambers, edit rng), asked), original)
+    expect_same(outcome_of(rewritten.rows, rewritten.asked), original)
     if original is :answered(_, _) { answered += 1 }
   }
 }
 
 test "the order of the rows leaves the answer alone" (seed: u64) {
-  expect_unchanged(seed, (chambers, edit rng) => {
+  expect_unchanged(seed, (chambers, asked, edit rng) => {
     var rows = rows_of(chambers)
     rng.shuffle(edit rows)
-    rows
+    Run { rows, asked }
   })
 }
 
 test "the order of the chambers leaves the answer alone" (seed: u64) {
-  expect_unchanged(seed, (chambers, edit rng) => {
+  expect_unchanged(seed, (chambers, asked, edit rng) => {
     var shuffled = copy chambers
     rng.shuffle(edit shuffled)
-    rows_of(shuffled)
+    Run { rows: rows_of(shuffled), asked }
   })
 }
 
 const units = [1e-250, 1e-6, 0.2248, 9.80665, 1e9, 1e250]
 
 test "the value's unit leaves the answer alone" (seed: u64) {
-  expect_unchanged(seed, (chambers, edit rng) => {
+  expect_unchanged(seed, (chambers, asked, edit rng) => {
     unit = units[rng.below(units.size)]
-    rows_of(chambers).map(row => Row { ..row, value: row.value * unit })
+    var converted = asked
+    if asked.start is some(start) { converted.start = start * unit }
+    if asked.end is :until(value) { converted.end = :until(value * unit) }
+    rows = rows_of(chambers).map(row => Row { ..row, value: row.value * unit })
+    Run { rows, asked: converted }
   })
 }
 
-// Each chamber has its own starting value, so neither of these can reach its rate.
+// Each chamber has its own starting value, so neither of these can reach its rate. They would
+// change the paper's start, so the question can't be one that needs it.
 test "so does a unit for each chamber, or a later start for its clock" (seed: u64) {
-  expect_unchanged(seed, (chambers, edit rng) => chambers.flat_map(chamber => {
-    unit = units[rng.below(units.size)]
-    delay = F64(rng.below(100))
-    rows_of([chamber]).map(row => Row { ..row, days: row.days + delay, value: row.value * unit })
-  }))
+  expect_unchanged(seed, (chambers, asked, edit rng) => {
+    if asked.end is :until(_) { return none }
+    rows = chambers.flat_map(chamber => {
+      unit = units[rng.below(units.size)]
+      delay = F64(rng.below(100))
+      rows_of([chamber]).map(row => Row { ..row, days: row.days + delay, value: row.value * unit })
+    })
+
+    Run { rows, asked }
+  })
 }

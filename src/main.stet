@@ -17,7 +17,7 @@ data Options {
   shelf: Celsius,  // the temperature at which the paper will be kept
   loss: Loss?,  // how much of the starting value may be lost (give this or --until)
   until: Value?,  // the value at which the paper's life ends (give this or --loss)
-  start: Value?,  // the paper's value today
+  start: Value?,  // the paper's value today (estimated from day 0 by default)
   confidence: Confidence = 95.0,  // the confidence level of the intervals
 } where (loss is none) != (until is none), "give exactly one of --loss and --until"
 

@@ -495,3 +495,50 @@ test "the end has to be below a given start" with scenarios {
     expect run_command("tensile.csv --shelf 20 --start 60 --until 59.99999999999999").exit_code == 0
   })
 }
+
+test "a start that isn't given is estimated from day 0" with scenarios {
+  expected = """
+    Shelf life at 20 °C, until the value falls to 30:
+      228 years (95% interval: 150 to 344)
+
+    Starting value: 62.32 (95% interval: 61.76 to 62.89)
+    Activation energy: 103.8 kJ/mol (95% interval: 97.63 to 109.9)
+    ln A: 30.93 for A per day (95% interval: 28.8 to 33.05)
+    Correlation of slope and intercept: -0.99948
+
+    Chamber  °C  Samples  Rate per day  Std. error
+    A        60        5       0.00143        1.8%
+    B        70        5       0.00442        1.8%
+    C        80        5        0.0125        1.9%
+    D        90        5        0.0314        1.9%
+
+    """
+  with_tool(() => {
+    expect run_command("tensile.csv --shelf 20 --until 30") == CommandResult { stdout: expected }
+  })
+}
+
+// The low end is printed as 61.76.
+test "the end has to be below an estimated start's unrounded low end" with scenarios {
+  with_tool(() => {
+    expect run_command("tensile.csv --shelf 20 --until 61.76").exit_code == 0
+    expect run_command("tensile.csv --shelf 20 --until 61.77")
+      == refused("the paper may already be at the --until value")
+  })
+}
+
+test "a start can't be estimated without day 0, or without scatter" with scenarios {
+  input = header + each(four_ovens.replace(",0,", ",1,"), before_and_after)
+  with_tool(() => {
+    expect run_command("- --shelf 20 --until 30", input: input)
+      == refused("the starting value can't be estimated: give --start")
+    expect run_command("- --shelf 20 --until 30 --start 60", input: input).exit_code == 0
+  })
+}
+
+test "unclear decay is refused ahead of anything about the start" with scenarios {
+  rows = each(room + oven, (room + oven).replace(",0,", ",1,"))
+  with_tool(() => {
+    expect run_command("- --shelf 20 --until 99", input: header + rows) == refused_as_scatter()
+  })
+}

@@ -62,21 +62,27 @@ fn sample_freedom(chambers: [Chamber]) -> Int {
   chambers.sum(chamber => chamber.samples.size) - 2 * chambers.size
 }
 
-// Each chamber's ln(rate), with its variance from the pooled scatter.
-fn log_rates(chambers: [Chamber]) -> List<Reading> {
-  lines = chambers.map(chamber => {
+fn decay_lines(chambers: [Chamber]) -> List<Textbook> {
+  chambers.map(chamber => {
     solve(chamber.samples.map(sample => Reading {
       x: sample.days,
       y: sample.value.ln(),
       variance: 1,
     }))
   })
+}
 
+fn pooled_variance(chambers: [Chamber]) -> F64 {
   var squares = 0.0
-  for line in lines { squares += line.misfit }
+  for line in decay_lines(chambers) { squares += line.misfit }
   freedom = sample_freedom(chambers)
-  pooled = if freedom == 0 { 1e-18 } else { max(squares / F64(freedom), 1e-18) }
+  if freedom == 0 { 1e-18 } else { max(squares / F64(freedom), 1e-18) }
+}
 
+// Each chamber's ln(rate), with its variance from the pooled scatter.
+fn log_rates(chambers: [Chamber]) -> List<Reading> {
+  lines = decay_lines(chambers)
+  pooled = pooled_variance(chambers)
   List.filled_by(chambers.size, index => {
     rate = -lines[index].b
     variance = pooled * lines[index].var_b / (rate * rate)
@@ -142,21 +148,64 @@ fn decay_to(end: End, start: F64) -> F64 {
   (start / last).ln()
 }
 
+// Returns none if the start can't be estimated. Where none is needed, any will do.
+fn modeled_start(chambers: [Chamber], asked: Question) -> Interval? {
+  if asked.end is :loss(_) { return Interval { low: 1, estimate: 1, high: 1 } }
+  if asked.start is some(given) { return Interval { low: given, estimate: given, high: given } }
+
+  var n = 0.0, sum = 0.0, squares = 0.0
+  for chamber in chambers {
+    for sample in chamber.samples {
+      if sample.days > 0.0 { continue }
+      n += 1.0
+      sum += sample.value.ln()
+      squares += sample.value.ln().powi(2)
+    }
+  }
+
+  if n == 0.0 or sample_freedom(chambers) == 0 { return none }
+  var variance = pooled_variance(chambers)
+  if n > 1.0 {
+    variance = max(variance, (squares - sum * sum / n) / (n - 1.0))
+  }
+
+  t = student.critical_value(asked.confidence, sample_freedom(chambers))
+  estimate = (sum / n).exp()
+  factor = (t * (variance / n).sqrt()).exp()
+  Interval { low: estimate / factor, estimate, high: estimate * factor }
+}
+
+fn start_refusal(chambers: [Chamber], asked: Question) -> Refusal? {
+  start = modeled_start(chambers, asked) else return :unknown_start
+  if asked.end is :until(value) and value >= start.low { :already_there } else { none }
+}
+
+fn expect_same_ratios(found: Interval, expected: Interval, tolerance: F64) {
+  expect (found.low / expected.low).is_near(1, tolerance)
+  expect (found.estimate / expected.estimate).is_near(1, tolerance)
+  expect (found.high / expected.high).is_near(1, tolerance)
+}
+
 fn expect_as_modeled(chambers: [Chamber], asked: Question) {
   fit = arrhenius.fit(chambers)
   predicted = prediction.predict(fit, asked)
 
+  start = modeled_start(chambers, asked) else panic("a life that lacks its start is refused")
+  if predicted.start is :estimated(found) { expect_same_ratios(found, start, 1e-7) }
+
   line = arrhenius_line(chambers)
   t = wider_t(chambers, line, asked.confidence)
   x = x_of(asked.shelf)
-  years = decay_to(asked.end, asked.start else 1.0) / (line.a + line.b * x).exp() / 365.25
-  log_years = Interval {
-    low: predicted.years.low.ln(),
-    estimate: predicted.years.estimate.ln(),
-    high: predicted.years.high.ln(),
+  per_year = (line.a + line.b * x).exp() * 365.25
+  margin = t * line.variance_at(x).sqrt()
+  extremes = [start.low, start.high].map(value => decay_to(asked.end, value)).sorted()
+  years = Interval {
+    low: extremes[0] / (per_year * margin.exp()),
+    estimate: decay_to(asked.end, start.estimate) / per_year,
+    high: extremes[1] / (per_year / margin.exp()),
   }
 
-  expect_interval(log_years, years.ln(), line.variance_at(x), t)
+  expect_same_ratios(predicted.years, years, 1e-5 * margin)
 
   gas = 8.314462618 / 1000.0
   expect_interval(predicted.energy, -line.b * gas, line.var_b * gas * gas, t)
@@ -194,6 +243,30 @@ test "a fit is refused just when the model finds no decay, or no energy" (seed: 
     } else {
       expect arrhenius.fit(chambers) succeeds
     }
+  }
+}
+
+// Half the chambers have their clocks start late, so that a study may have any number of day-0
+// readings.
+test "the start is refused just when the model lacks one, or finds it too low" (seed: u64) {
+  var rng = random.new(seed)
+  for _ in 0..20 {
+    var chambers = varied_study(edit rng)
+    for edit chamber in chambers {
+      if rng.below(2) == 0 { continue }
+      for edit sample in chamber.samples { sample.days += 0.001 }
+    }
+
+    asked = varied_question(edit rng)
+    fit = arrhenius.fit(chambers) catch Refusal(_) { continue }
+    _ = prediction.predict(fit, asked) catch Refusal(reason) {
+      if reason == :unclear_decay { continue }
+      expect reason == (start_refusal(chambers, asked) else :unbounded_life)
+      continue
+    }
+
+    expect start_refusal(chambers, asked) is none
+    expect_as_modeled(chambers, asked)
   }
 }
 

@@ -12,12 +12,13 @@ pub data Question { shelf: Celsius, start: Value? = none, end: End, confidence: 
 pub data Interval { low: F64, estimate: F64, high: F64 }
 
 // The paper's value today.
-pub type Start = not_needed | given(Value)
+pub type Start = not_needed | given(Value) | estimated(Interval)
 
 fn Start.interval(self) -> Interval {
   match self {
     :not_needed => around(100, 0)  // Every start has the same life, so call it 100%.
     :given(value) => around(value, 0)
+    :estimated(interval) => interval
   }
 }
 
@@ -28,7 +29,10 @@ pub type Prediction {
   pub readonly log_factor: Interval,  // ln(A), where A is per day
   pub readonly sample_t: F64,         // the t that judged clear decay, or 0 if no scatter shows
 }
-  claim is_sound(@years) and is_sound(@energy) and is_sound(@log_factor)
+  claim is_sound(@years)
+    and is_sound(@start.interval())
+    and is_sound(@energy)
+    and is_sound(@log_factor)
   claim @years.low > 0.0
 
 fn is_sound(interval: Interval) -> Bool {
@@ -93,20 +97,67 @@ spec fn reaches(interval: Interval, estimate: F64, margin: F64) -> Bool {
     and interval.high == estimate + margin
 }
 
+spec fn needs_start(question: Question) -> Bool { question.end is :until(_) }
+
+spec fn lacks_start(fit: Fit, question: Question) -> Bool {
+  needs_start(question)
+    and question.start is none
+    and (fit.log_start is none or fit.sample_freedom == 0)
+}
+
+// True if the life ends at a value that isn't below the given start, or the estimated one's low
+// end.
+spec fn may_have_ended(fit: Fit, question: Question) -> Bool {
+  match (question.end, question.start, fit.log_start) {
+    (:until(value), some(given), _) => not (value < given)
+    (:until(value), none, some(log)) =>
+      not (value < (log.mean - factor_by_samples(fit, question.confidence) * log.error).exp())
+    else => false
+  }
+}
+
+spec fn is_start_for(start: Start, fit: Fit, question: Question) -> Bool {
+  t = factor_by_samples(fit, question.confidence)
+  match start {
+    :not_needed => not needs_start(question)
+    :given(value) => needs_start(question) and question.start == value
+    :estimated(interval) => needs_start(question)
+      and question.start is none
+      and fit.log_start is some(log)
+      and interval.estimate == log.mean.exp()
+      and interval.low == (log.mean - t * log.error).exp()
+      and interval.high == (log.mean + t * log.error).exp()
+  }
+}
+
 pub fn predict(fit: Fit, question: Question) -> Prediction {
   claim (fails Refusal.unclear_decay) == may_be_scatter(fit, question.confidence)
   claim if succeeds {
     identical(result.sample_t, factor_by_samples(fit, question.confidence))
   }
 
+  // Once decay is clear, the start's two refusals are given just when they apply, in this order.
+  claim if not may_be_scatter(fit, question.confidence) {
+    (fails Refusal.unknown_start) == lacks_start(fit, question)
+      and (fails Refusal.already_there)
+        == (not lacks_start(fit, question) and may_have_ended(fit, question))
+  }
+
+  claim if succeeds { is_start_for(result.start, fit, question) }
+
+  // No paper is promised years until a value that it may be at today.
+  claim if succeeds and question.end is :until(value) { value < result.start.interval().low }
+
   // The life is the one for this shelf, start and end. Its interval comes from the line's variance
-  // at the shelf, by the wider of the two factors.
+  // at the shelf, by the wider of the two factors, and from whichever ends of the start's widen it.
   claim if succeeds {
+    from_low = log_life(fit, question, result.start.interval().low)
     center = log_life(fit, question, result.start.interval().estimate)
+    from_high = log_life(fit, question, result.start.interval().high)
     margin = log_life_margin(fit, question.shelf, question.confidence)
     result.years.estimate == center.exp()
-      and result.years.low == (center - margin).exp()
-      and result.years.high == (center + margin).exp()
+      and result.years.low == (min(from_low, from_high) - margin).exp()
+      and result.years.high == (max(from_low, from_high) + margin).exp()
   }
 
   // The energy comes from the slope and ln A from the intercept, by the same factor.
@@ -123,38 +174,41 @@ pub fn predict(fit: Fit, question: Question) -> Prediction {
     if not is_clear_at_two_temperatures(fit.rates, by_samples) { fail Refusal.unclear_decay }
   }
 
-  start = start_of(question)
+  start = start_of(fit, question, by_samples)
   starts = start.interval()
-  if question.end is :until(value) and value >= starts.low { fail Refusal.already_there }
+  if question.end is :until(value) and not (value < starts.low) { fail Refusal.already_there }
 
   line = fit.line
   multiplier = coverage_factor(fit, question.confidence, by_samples)
 
   x = arrhenius.reciprocal_kelvin(question.shelf)
-  log_years = around(
-    lifespan.log_years(starts.estimate, question.end) - line.height_at(x),
-    multiplier * line.variance_at(x).sqrt(),
-  )
+  log_rate = line.height_at(x)
+  margin = multiplier * line.variance_at(x).sqrt()
+  from_low = lifespan.log_years(starts.low, question.end) - log_rate
+  from_high = lifespan.log_years(starts.high, question.end) - log_rate
   years = Interval {
-    low: log_years.low.exp(),
-    estimate: log_years.estimate.exp(),
-    high: log_years.high.exp(),
-  }
+    low: min(from_low, from_high) - margin,
+    estimate: lifespan.log_years(starts.estimate, question.end) - log_rate,
+    high: max(from_low, from_high) + margin,
+  }.exp()
 
   energy_error = arrhenius.gas_constant * line.slope_variance.sqrt()
   energy = around(arrhenius.energy_of(line), multiplier * energy_error)
   log_factor = around(line.height_at(0), multiplier * line.variance_at(0).sqrt())
 
-  if not (years.low > 0.0 and is_sound(years) and is_sound(energy) and is_sound(log_factor)) {
-    fail Refusal.unbounded_life
-  }
+  are_sound = is_sound(years) and is_sound(starts) and is_sound(energy) and is_sound(log_factor)
+  if not (years.low > 0.0 and are_sound) { fail Refusal.unbounded_life }
 
   Prediction { years, start, energy, log_factor, sample_t: by_samples }
 }
 
-fn start_of(question: Question) -> Start {
+fn start_of(fit: Fit, question: Question, t: F64) -> Start {
   if question.end is :loss(_) { return :not_needed }
-  :given(question.start else fail Refusal.unknown_start)
+  if question.start is some(value) { return :given(value) }
+  if fit.sample_freedom == 0 { fail Refusal.unknown_start }
+
+  log_start = fit.log_start else fail Refusal.unknown_start
+  :estimated(around(log_start.mean, t * log_start.error).exp())
 }
 
 // A chamber's decay is clear if its rate is more than `t` times its standard error.
@@ -165,6 +219,10 @@ fn is_clear_at_two_temperatures(rates: [Rate], t: F64) -> Bool {
 
 fn around(estimate: F64, margin: F64) -> Interval {
   Interval { low: estimate - margin, estimate, high: estimate + margin }
+}
+
+fn Interval.exp(self) -> Interval {
+  Interval { low: @low.exp(), estimate: @estimate.exp(), high: @high.exp() }
 }
 
 // How many of the line's standard errors go on each side of an estimate. The samples' scatter gives

@@ -51,6 +51,7 @@ fn details(fit: Fit, predicted: Prediction, confidence: Confidence) -> Text {
   start_line = match predicted.start {
     :not_needed => ""
     :given(value) => "Starting value: {value} (given)\n"
+    :estimated(start) => "Starting value: {with_interval(start, 4, "", confidence)}\n"
   }
 
   """

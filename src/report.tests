@@ -189,6 +189,14 @@ test "a report reads back, with the exact intervals inside the printed ones" (se
     }
 
     expect_reads_back(text, "  ", exact.years, 3, asked.confidence)
+    match exact.start {
+      :not_needed => { expect not text.contains("Starting value") }
+      :given(value) => {
+        expect number_between(text, "Starting value: ", " (given)") == value
+      }
+      :estimated(start) => expect_reads_back(text, "Starting value: ", start, 4, asked.confidence)
+    }
+
     expect_reads_back(text, "Activation energy: ", exact.energy, 4, asked.confidence)
     expect_reads_back(text, "ln A: ", exact.log_factor, 4, asked.confidence)
     expect number_between(text, "intercept: ", "\n").is_near(fit.line.correlation(), 5.0001e-6)
