@@ -1,8 +1,10 @@
-// Finds each chamber's rate of first-order decay, in which value = start × exp(-rate × days).
+// Finds each chamber's rate of decay, and what the samples say of the paper's starting value.
+part laws
+
 import math
 import ./measurements { Celsius, Chamber }
 import ./refusal { Refusal }
-import ./regression { Line, Point }
+import ./regression { Line }
 
 // The least change in a logarithm that counts as real: one part in a billion. That's far above the
 // rounding of floats, and far below what any instrument can see.
@@ -63,7 +65,7 @@ pub spec fn has_unaged_sample(chambers: [Chamber]) -> Bool {
 
 // Each chamber has its own starting value. They share one estimate of the samples' scatter, so that
 // a chamber whose few samples line up by luck doesn't outweigh the others.
-pub fn measure(chambers: [Chamber]) -> Decay {
+pub fn measure(chambers: [Chamber], law: Law = :first_order) -> Decay {
   claim if succeeds {
     result.freedom >= 0
       and (result.freedom > 0) == any chamber in chambers { can_show_scatter(chamber) }
@@ -78,24 +80,24 @@ pub fn measure(chambers: [Chamber]) -> Decay {
     (result.log_start is not none) == has_unaged_sample(chambers)
   }
 
-  lines = chambers.map(chamber => falling_line(chamber))
+  trends = chambers.map(chamber => falling_trend(chamber, law))
   shows_scatter = chambers.any(chamber => has_third_reading(chamber))
   freedom = if shows_scatter { chambers.sum(chamber => chamber.samples.size - 2) } else { 0 }
-  misfit = math.sum_of(lines, line => line.misfit)
+  misfit = math.sum_of(trends, trend => trend.misfit)
 
   // Perfect data would otherwise have infinite weight.
   scatter = if freedom > 0 { max((misfit / F64(freedom)).sqrt(), resolution) } else { resolution }
 
   var rates = List<Rate>()
   for index, chamber in chambers {
-    line = lines[index]
+    trend = trends[index]
     rates.push(Rate {
       chamber: chamber.name,
       celsius: chamber.celsius,
       sample_count: chamber.samples.size,
       is_all_repeated: is_all_repeated(chamber),
-      per_day: -line.slope,
-      relative_error: scatter * line.slope_variance.sqrt() / -line.slope,
+      per_day: trend.per_day(),
+      relative_error: scatter * trend.rate_error / trend.rate,
     })
   }
 
@@ -147,8 +149,7 @@ fn is_all_repeated(chamber: Chamber) -> Bool {
 // a hair to either side of zero, so its sign alone isn't enough.
 pub fn is_falling(line: Line) -> Bool { line.slope < 0.0 and -line.slope * line.span > resolution }
 
-// The logarithm of the chamber's values, against days.
-fn falling_line(chamber: Chamber) -> Line {
+fn falling_trend(chamber: Chamber, law: Law) -> Trend {
   claim if succeeds { chamber.samples.size >= 2 }
 
   samples = chamber.samples
@@ -156,8 +157,7 @@ fn falling_line(chamber: Chamber) -> Line {
     fail Refusal.single_time(chamber.name)
   }
 
-  points = samples.map(sample => Point { x: sample.days, y: sample.value.ln() })
-  line = regression.fit_line(points) else fail Refusal.out_of_range
-  if not is_falling(line) { fail Refusal.no_decay(chamber.name) }
-  line
+  trend = law.trend(samples) else fail Refusal.out_of_range
+  if not trend.shows_decay { fail Refusal.no_decay(chamber.name) }
+  trend
 }

@@ -26,21 +26,50 @@ test "equal readings are separate samples, once any chamber shows scatter" {
 }
 
 test "a chamber needs two times" {
-  expect measure([chamber_of("A", 80, [(5, 100)])]) fails :single_time("A")
-  expect measure([chamber_of("A", 80, [(5, 100), (5, 90), (5, 80)])]) fails :single_time("A")
+  expect measure([chamber_of("A", 80, [(5, 100)])], each(Law.all)) fails :single_time("A")
+  expect measure(
+    [chamber_of("A", 80, [(5, 100), (5, 90), (5, 80)])],
+    each(Law.all),
+  ) fails :single_time("A")
 }
 
 test "a chamber that gains is refused" {
-  expect measure([chamber_of("A", 80, [(0, 90), (5, 100)])]) fails :no_decay("A")
+  expect measure([chamber_of("A", 80, [(0, 90), (5, 100)])], each(Law.all)) fails :no_decay("A")
 }
 
 test "rounding never gives a steady chamber a rate" (tenths: u16, later: List<u8>) {
   value = F64(tenths) / 10.0 + 0.1
   var readings: List<(F64, F64)> = [(0, value), (0.7, value)]
   for days in later { readings.push((F64(days) / 10.0, value)) }
-  expect measure([chamber_of("A", 80, readings)]) fails :no_decay("A")
+  expect measure([chamber_of("A", 80, readings)], each(Law.all)) fails :no_decay("A")
 }
 
 test "times that overflow are refused" {
-  expect measure([chamber_of("A", 80, [(0, 100), (1e300, 90)])]) fails :out_of_range
+  expect measure([chamber_of("A", 80, [(0, 100), (1e300, 90)])], each(Law.all)) fails :out_of_range
+}
+
+// The reciprocals are 1, 1 and 2, with weights 1, 1 and 1/4. So the days' weighted spread is 1, the
+// line is 8/9 + days / 3, and its misfits of 1/9, -2/9 and 4/9 make a scatter of 1/3.
+test "an Ekenstam line that was worked out by hand, in any unit" {
+  unit = each(1e-300, 1.0, 1200.0, 1e308)
+  rate = measure([chamber_of("A", 80, [(0, unit), (1, unit), (2, unit / 2.0)])], :ekenstam).rates[0]
+  expect (rate.per_day * unit).is_near(1.0 / 3.0, 1e-12)
+  expect rate.relative_error.is_near(1, 1e-12)
+}
+
+test "decay has to be more than a billionth, under either law and in any unit" {
+  law = each(Law.all)
+  start = each(1e-250, 1.0, 1200.0, 1e250)
+  expect measure(
+    [chamber_of("A", 80, [(0, start), (7, start * (1.0 - 0.99e-9))])],
+    law,
+  ) fails :no_decay("A")
+  expect measure([chamber_of("A", 80, [(0, start), (7, start * (1.0 - 1.01e-9))])], law) succeeds
+}
+
+test "an Ekenstam rate that no float can hold is refused" {
+  (start, days) = each((1e-320, 1.0), (1e308, 1e12))
+  chambers = [chamber_of("A", 80, [(0, start), (days, start / 2.0)])]
+  expect measure(chambers, :ekenstam) fails :out_of_range
+  expect measure(chambers, :first_order) succeeds
 }
