@@ -1,5 +1,5 @@
 // Fits the Arrhenius law, ln(rate) = ln(A) - energy / (R × kelvin), to the chambers' rates.
-import ./decay { LogStart, Rate }
+import ./decay { Law, LogStart, Rate }
 import ./measurements { Celsius, Chamber }
 import ./refusal { Refusal }
 import ./regression { Line, Point }
@@ -9,6 +9,7 @@ pub const gas_constant = 0.008314462618  // in kJ/(mol K)
 
 // Only `fit` makes one, so whatever takes a Fit has had the refusals applied.
 pub type Fit {
+  pub readonly law: Law,
   pub readonly line: Line,  // ln(rate per day) against 1 / kelvin
   pub readonly rates: List<Rate>,
   pub readonly sample_freedom: Int,   // degrees of freedom for the scatter within the chambers
@@ -28,7 +29,8 @@ spec fn is_single_temperature(chambers: [Chamber]) -> Bool {
   chambers.size > 0 and every chamber in chambers { chamber.celsius == chambers[0].celsius }
 }
 
-pub fn fit(chambers: [Chamber]) -> Fit {
+pub fn fit(chambers: [Chamber], law: Law = :first_order) -> Fit {
+  claim if succeeds { result.law == law }
   claim if succeeds {
     any chamber in chambers { chamber.celsius != chambers[0].celsius }
   }
@@ -53,7 +55,7 @@ pub fn fit(chambers: [Chamber]) -> Fit {
   first = chambers.first() else fail Refusal.no_measurements
   if chambers.all(chamber => chamber.celsius == first.celsius) { fail Refusal.single_temperature }
 
-  measured = decay.measure(chambers)
+  measured = decay.measure(chambers, law)
   chamber_freedom = chambers.size - 2
   if measured.freedom == 0 and chamber_freedom == 0 { fail Refusal.nothing_to_spare }
 
@@ -61,6 +63,7 @@ pub fn fit(chambers: [Chamber]) -> Fit {
   line = line_through(points, max(chamber_variance(points), least_chamber_variance))
   if not (decay.is_falling(line) and energy_of(line) > 0.0) { fail Refusal.energy_not_positive }
   Fit {
+    law,
     line,
     rates: measured.rates,
     sample_freedom: measured.freedom,

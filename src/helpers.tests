@@ -1,4 +1,5 @@
 import random
+import ./decay { Law }
 import ./measurements { Chamber, Sample }
 import ./prediction { Question }
 
@@ -11,6 +12,16 @@ pub fn chamber_of(name: Str, celsius: F64, readings: [(F64, F64)]) -> Chamber {
 pub fn true_rate(energy: F64, celsius: F64) -> F64 {
   0.01 * (energy * 1000.0 / 8.314462618 * (1.0 / 353.15 - 1.0 / (celsius + 273.15))).exp()
 }
+
+// The share of the start that's left when the days times the initial relative rate is `decayed`.
+pub fn share_left(law: Law, decayed: F64) -> F64 {
+  match law {
+    :first_order => (-decayed).exp()
+    :ekenstam => 1.0 / (1.0 + decayed)
+  }
+}
+
+pub fn varied_law(edit rng: random.Rng) -> Law { Law.all[rng.below(2)] }
 
 // Four samples with no scatter, over the time that it takes to lose 45%.
 pub fn exact_chamber(celsius: F64, rate: F64, start: F64 = 100.0) -> Chamber {
@@ -30,8 +41,9 @@ pub fn noisy_chamber(celsius: F64, samples: Size, last_day: F64, edit rng: rando
 
 // Two to six chambers, which may share a temperature, with two to six samples each at uneven times.
 // The paper, the samples' scatter and the chambers' all vary, and one chamber in five barely ages.
-// Most of these studies get a life.
+// The paper follows either law. Most of these studies get a life.
 pub fn varied_study(edit rng: random.Rng) -> List<Chamber> {
+  law = varied_law(edit rng)
   energy = 20.0 + 130.0 * rng.float()
   scatter = [0.001, 0.01, 0.04][rng.below(3)]
   chamber_scatter = [0.0, 0.05, 0.4][rng.below(3)]
@@ -44,7 +56,7 @@ pub fn varied_study(edit rng: random.Rng) -> List<Chamber> {
     start = 20.0 + 100.0 * rng.float()
     readings = List.filled_by(2 + rng.below(most_samples - 1), sample => {
       days = last_day * if sample < 2 { F64(sample) } else { rng.float() }
-      (days, start * (scatter * rng.normal() - rate * days).exp())
+      (days, start * share_left(law, rate * days) * (scatter * rng.normal()).exp())
     })
 
     chamber_of("oven{index}", celsius, readings)

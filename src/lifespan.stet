@@ -1,4 +1,5 @@
 // Where a paper's life starts and ends, and how long it takes from one to the other.
+import ./decay { Law }
 import ./measurements { Value }
 
 const days_per_year = 365.25
@@ -8,11 +9,17 @@ pub type Loss = F64 where 0.0 < it < 100.0, "has to be a percentage, above 0 and
 
 pub type End = loss(Loss) | until(Value)
 
-// The logarithm of the years from `start` to `end`, at a rate of 1 per day.
-pub fn log_years(start: F64, end: End) -> F64 {
-  match end {
-    :loss(loss) => (-(-loss / 100.0).log1p() / days_per_year).ln()
-    :until(value) => (log_ratio(start, value) / days_per_year).ln()
+// In first-order decay, a loss takes as long from one start as from any other.
+pub fn depends_on_start(law: Law, end: End) -> Bool { law == :ekenstam or end is :until(_) }
+
+// The logarithm of the years from `start` to `end`, at a rate of 1 per day. Ekenstam's are
+// sums of logarithms, since in some units the years themselves would overflow.
+pub fn log_years(law: Law, start: F64, end: End) -> F64 {
+  match (law, end) {
+    (:first_order, :loss(loss)) => (-(-loss / 100.0).log1p() / days_per_year).ln()
+    (:first_order, :until(value)) => (log_ratio(start, value) / days_per_year).ln()
+    (:ekenstam, :loss(loss)) => (loss / (100.0 - loss) / days_per_year).ln() - start.ln()
+    (:ekenstam, :until(value)) => ((start - value) / start / days_per_year).ln() - value.ln()
   }
 }
 

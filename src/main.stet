@@ -1,9 +1,10 @@
 // paperlife FILE --shelf CELSIUS (--loss PERCENT | --until VALUE) [--start VALUE]
-//   [--confidence PERCENT]
+//   [--decay LAW] [--confidence PERCENT]
 import cli
 import io
 import system
 import ./arrhenius
+import ./decay { Law }
 import ./lifespan { End, Loss }
 import ./measurements { Celsius, Problem, Value }
 import ./prediction { Question }
@@ -18,6 +19,7 @@ data Options {
   loss: Loss?,  // how much of the starting value may be lost (give this or --until)
   until: Value?,  // the value at which the paper's life ends (give this or --loss)
   start: Value?,  // the paper's value today (estimated from day 0 by default)
+  law: Law = :first_order,  // the law by which the value falls
   confidence: Confidence = 95.0,  // the confidence level of the intervals
 } where (loss is none) != (until is none), "give exactly one of --loss and --until"
 
@@ -27,6 +29,7 @@ Options is cli.Cli {
   loss as "--loss PERCENT",
   until as "--until VALUE",
   start as "--start VALUE",
+  law as "--decay LAW",
   confidence as "--confidence PERCENT"
 }
 
@@ -56,7 +59,7 @@ claim before io.write_stdout(text) {
 
 spec fn is_answer(text: [u8], input: [u8], options: Options) -> Bool {
   measurements.read(input) returns chambers
-    and arrhenius.fit(chambers) returns fit
+    and arrhenius.fit(chambers, options.law) returns fit
     and report.answer(fit, options.question()) returns answer
     and text == answer.bytes
 }
@@ -80,7 +83,7 @@ fn run(options: Options) {
   }
 
   chambers = measurements.read(io.reader_or_stdin(options.file.path()).read_all())
-  io.write_stdout(report.answer(arrhenius.fit(chambers), options.question()))
+  io.write_stdout(report.answer(arrhenius.fit(chambers, options.law), options.question()))
 }
 
 fn complain(exit_code: u8, message: Str) -> u8 {

@@ -2,6 +2,7 @@
 import server/scenarios { CommandResult, run_command }
 
 const tensile: [u8] = embed "../examples/tensile.csv"
+const polymerization: [u8] = embed "../examples/polymerization.csv"
 const header = "chamber,celsius,days,value\n"
 
 fn with_tool(scene: fn()) {
@@ -115,6 +116,7 @@ test "a missing or impossible option exits with 2" with scenarios {
     "--shelf 20 --loss 0",
     "--shelf 20 --loss 100",
     "--shelf 20 --start 60",
+    "--shelf 20 --loss 50 --decay linear",
     "--shelf 20 --loss 50 --confidence 0.95",
     "--shelf 20 --loss 50 --confidence 100",
   )
@@ -515,6 +517,8 @@ test "a start that isn't given is estimated from day 0" with scenarios {
     """
   with_tool(() => {
     expect run_command("tensile.csv --shelf 20 --until 30") == CommandResult { stdout: expected }
+    expect run_command("tensile.csv --shelf 20 --until 30 --decay first-order")
+      == CommandResult { stdout: expected }
   })
 }
 
@@ -540,5 +544,64 @@ test "unclear decay is refused ahead of anything about the start" with scenarios
   rows = each(room + oven, (room + oven).replace(",0,", ",1,"))
   with_tool(() => {
     expect run_command("- --shelf 20 --until 99", input: header + rows) == refused_as_scatter()
+  })
+}
+
+// A simulated paper that follows Ekenstam's law, and takes 437 years to fall to 300 at 20 °C.
+fn run_on_polymerization(options: Str, has_day_0: Bool = true) -> CommandResult {
+  text = polymerization.utf8() else panic("the example is text")
+  rows = text.lines().filter(row => has_day_0 or not row.contains(",0,"))
+  run_command("- --shelf 20 {options}", input: rows.join("\n"))
+}
+
+test "the Ekenstam example in the README" with scenarios {
+  expected = """
+    Shelf life at 20 °C, until the value falls to 300:
+      456 years (95% interval: 232 to 893)
+
+    Decay: Ekenstam's law
+    Starting value: 1201 (95% interval: 1182 to 1221)
+    Activation energy: 100.5 kJ/mol (95% interval: 91.04 to 109.9)
+    ln A: 23.2 for A per day (95% interval: 20 to 26.41)
+    Correlation of slope and intercept: -0.99967
+
+    Chamber  °C  Samples  Rate per day  Std. error
+    A        60        4    0.00000206       13.5%
+    B        70        4    0.00000598        5.2%
+    C        80        4     0.0000171        2.5%
+    D        90        4     0.0000416        1.5%
+
+    """
+  with_tool(() => {
+    expect run_on_polymerization("--until 300 --decay ekenstam")
+      == CommandResult { stdout: expected }
+    expect run_on_polymerization("--until 1185 --decay ekenstam")
+      == refused("the paper may already be at the --until value")
+  })
+}
+
+test "without day 0, Ekenstam's law needs a given start, even for a loss" with scenarios {
+  expected = """
+    Shelf life at 20 °C, until the value falls to 300:
+      274 years (95% interval: 97.1 to 771)
+
+    Decay: Ekenstam's law
+    Starting value: 650 (given)
+    Activation energy: 97.87 kJ/mol (95% interval: 83.58 to 112.2)
+    ln A: 22.32 for A per day (95% interval: 17.48 to 27.15)
+    Correlation of slope and intercept: -0.99972
+
+    Chamber  °C  Samples  Rate per day  Std. error
+    A        60        3    0.00000217       22.4%
+    B        70        3      0.000006        9.5%
+    C        80        3     0.0000172        4.8%
+    D        90        3     0.0000406        3.3%
+
+    """
+  with_tool(() => {
+    expect run_on_polymerization("--until 300 --start 650 --decay ekenstam", has_day_0: false)
+      == CommandResult { stdout: expected }
+    expect run_on_polymerization("--loss 50 --decay ekenstam", has_day_0: false)
+      == refused("the starting value can't be estimated: give --start")
   })
 }

@@ -2,6 +2,7 @@
 // and covariance matrix, and shares only Student's t with the program. Keep it apart from the code.
 import random
 import ./arrhenius
+import ./decay { Law }
 import ./helpers { sped_up, varied_question, varied_study }
 import ./lifespan { End }
 import ./measurements { Chamber, Sample }
@@ -62,36 +63,37 @@ fn sample_freedom(chambers: [Chamber]) -> Int {
   chambers.sum(chamber => chamber.samples.size) - 2 * chambers.size
 }
 
-fn decay_lines(chambers: [Chamber]) -> List<Textbook> {
-  chambers.map(chamber => {
-    solve(chamber.samples.map(sample => Reading {
-      x: sample.days,
-      y: sample.value.ln(),
-      variance: 1,
-    }))
-  })
+fn reading_of(sample: Sample, law: Law) -> Reading {
+  match law {
+    :first_order => Reading { x: sample.days, y: sample.value.ln(), variance: 1 }
+    :ekenstam => Reading { x: sample.days, y: 1.0 / sample.value, variance: sample.value.powi(-2) }
+  }
 }
 
-fn pooled_variance(chambers: [Chamber]) -> F64 {
+fn decay_lines(chambers: [Chamber], law: Law) -> List<Textbook> {
+  chambers.map(chamber => solve(chamber.samples.map(sample => reading_of(sample, law))))
+}
+
+fn pooled_variance(chambers: [Chamber], law: Law) -> F64 {
   var squares = 0.0
-  for line in decay_lines(chambers) { squares += line.misfit }
+  for line in decay_lines(chambers, law) { squares += line.misfit }
   freedom = sample_freedom(chambers)
   if freedom == 0 { 1e-18 } else { max(squares / F64(freedom), 1e-18) }
 }
 
 // Each chamber's ln(rate), with its variance from the pooled scatter.
-fn log_rates(chambers: [Chamber]) -> List<Reading> {
-  lines = decay_lines(chambers)
-  pooled = pooled_variance(chambers)
+fn log_rates(chambers: [Chamber], law: Law) -> List<Reading> {
+  lines = decay_lines(chambers, law)
+  pooled = pooled_variance(chambers, law)
   List.filled_by(chambers.size, index => {
-    rate = -lines[index].b
+    rate = if law == :ekenstam { lines[index].b } else { -lines[index].b }
     variance = pooled * lines[index].var_b / (rate * rate)
     Reading { x: x_of(chambers[index].celsius), y: rate.ln(), variance }
   })
 }
 
-fn arrhenius_line(chambers: [Chamber]) -> Textbook {
-  measured = log_rates(chambers)
+fn arrhenius_line(chambers: [Chamber], law: Law) -> Textbook {
+  measured = log_rates(chambers, law)
   first = solve(measured)
   readings = measured.map(reading => {
     times_too_high = reading.y.exp() / (first.a + first.b * reading.x).exp()
@@ -139,18 +141,21 @@ fn wider_t(chambers: [Chamber], line: Textbook, confidence: F64) -> F64 {
 }
 
 // The rate times the days, from the start to the end.
-fn decay_to(end: End, start: F64) -> F64 {
+fn decay_to(law: Law, end: End, start: F64) -> F64 {
   last = match end {
     :loss(loss) => start * (1.0 - loss / 100.0)
     :until(value) => value
   }
 
-  (start / last).ln()
+  if law == :ekenstam { 1.0 / last - 1.0 / start } else { (start / last).ln() }
 }
 
 // Returns none if the start can't be estimated. Where none is needed, any will do.
-fn modeled_start(chambers: [Chamber], asked: Question) -> Interval? {
-  if asked.end is :loss(_) { return Interval { low: 1, estimate: 1, high: 1 } }
+fn modeled_start(chambers: [Chamber], law: Law, asked: Question) -> Interval? {
+  if law == :first_order and asked.end is :loss(_) {
+    return Interval { low: 1, estimate: 1, high: 1 }
+  }
+
   if asked.start is some(given) { return Interval { low: given, estimate: given, high: given } }
 
   var n = 0.0, sum = 0.0, squares = 0.0
@@ -164,7 +169,7 @@ fn modeled_start(chambers: [Chamber], asked: Question) -> Interval? {
   }
 
   if n == 0.0 or sample_freedom(chambers) == 0 { return none }
-  var variance = pooled_variance(chambers)
+  var variance = pooled_variance(chambers, law)
   if n > 1.0 {
     variance = max(variance, (squares - sum * sum / n) / (n - 1.0))
   }
@@ -175,8 +180,8 @@ fn modeled_start(chambers: [Chamber], asked: Question) -> Interval? {
   Interval { low: estimate / factor, estimate, high: estimate * factor }
 }
 
-fn start_refusal(chambers: [Chamber], asked: Question) -> Refusal? {
-  start = modeled_start(chambers, asked) else return :unknown_start
+fn start_refusal(chambers: [Chamber], law: Law, asked: Question) -> Refusal? {
+  start = modeled_start(chambers, law, asked) else return :unknown_start
   if asked.end is :until(value) and value >= start.low { :already_there } else { none }
 }
 
@@ -186,22 +191,22 @@ fn expect_same_ratios(found: Interval, expected: Interval, tolerance: F64) {
   expect (found.high / expected.high).is_near(1, tolerance)
 }
 
-fn expect_as_modeled(chambers: [Chamber], asked: Question) {
-  fit = arrhenius.fit(chambers)
+fn expect_as_modeled(chambers: [Chamber], law: Law, asked: Question) {
+  fit = arrhenius.fit(chambers, law)
   predicted = prediction.predict(fit, asked)
 
-  start = modeled_start(chambers, asked) else panic("a life that lacks its start is refused")
+  start = modeled_start(chambers, law, asked) else panic("a life that lacks its start is refused")
   if predicted.start is :estimated(found) { expect_same_ratios(found, start, 1e-7) }
 
-  line = arrhenius_line(chambers)
+  line = arrhenius_line(chambers, law)
   t = wider_t(chambers, line, asked.confidence)
   x = x_of(asked.shelf)
   per_year = (line.a + line.b * x).exp() * 365.25
   margin = t * line.variance_at(x).sqrt()
-  extremes = [start.low, start.high].map(value => decay_to(asked.end, value)).sorted()
+  extremes = [start.low, start.high].map(value => decay_to(law, asked.end, value)).sorted()
   years = Interval {
     low: extremes[0] / (per_year * margin.exp()),
-    estimate: decay_to(asked.end, start.estimate) / per_year,
+    estimate: decay_to(law, asked.end, start.estimate) / per_year,
     high: extremes[1] / (per_year / margin.exp()),
   }
 
@@ -216,10 +221,10 @@ fn expect_as_modeled(chambers: [Chamber], asked: Question) {
   expect fit.line.correlation().is_near(correlation, 1e-8)
 }
 
-test "all three intervals are the ones that the textbook gives" (seed: u64) {
+test "all three intervals are the ones that the textbook gives" (seed: u64, law: Law) {
   var rng = random.new(seed), answered = 0
   while answered < 5 {
-    expect_as_modeled(varied_study(edit rng), varied_question(edit rng)) catch Refusal(_) {
+    expect_as_modeled(varied_study(edit rng), law, varied_question(edit rng)) catch Refusal(_) {
       continue
     }
 
@@ -228,27 +233,30 @@ test "all three intervals are the ones that the textbook gives" (seed: u64) {
 }
 
 // A refusal for no good reason would pass the test above.
-test "a fit is refused just when the model finds no decay, or no energy" (seed: u64) {
+test "a fit is refused just when the model finds no decay, or no energy" (seed: u64, law: Law) {
   var rng = random.new(seed)
   for _ in 0..5 {
     chambers = varied_study(edit rng)
     if chambers.all(chamber => chamber.celsius == chambers[0].celsius) {
-      expect arrhenius.fit(chambers) fails :single_temperature
-    } else if log_rates(chambers).any(reading => reading.y.is_nan()) {
-      expect arrhenius.fit(chambers) fails :no_decay(_)
+      expect arrhenius.fit(chambers, law) fails :single_temperature
+    } else if log_rates(chambers, law).any(reading => reading.y.is_nan()) {
+      expect arrhenius.fit(chambers, law) fails :no_decay(_)
     } else if chambers.size == 2 and sample_freedom(chambers) == 0 {
-      expect arrhenius.fit(chambers) fails :nothing_to_spare
-    } else if arrhenius_line(chambers).b >= 0.0 {
-      expect arrhenius.fit(chambers) fails :energy_not_positive
+      expect arrhenius.fit(chambers, law) fails :nothing_to_spare
+    } else if arrhenius_line(chambers, law).b >= 0.0 {
+      expect arrhenius.fit(chambers, law) fails :energy_not_positive
     } else {
-      expect arrhenius.fit(chambers) succeeds
+      expect arrhenius.fit(chambers, law) succeeds
     }
   }
 }
 
 // Half the chambers have their clocks start late, so that a study may have any number of day-0
 // readings.
-test "the start is refused just when the model lacks one, or finds it too low" (seed: u64) {
+test "the start is refused just when the model lacks one, or finds it too low" (
+  seed: u64,
+  law: Law,
+) {
   var rng = random.new(seed)
   for _ in 0..20 {
     var chambers = varied_study(edit rng)
@@ -258,25 +266,25 @@ test "the start is refused just when the model lacks one, or finds it too low" (
     }
 
     asked = varied_question(edit rng)
-    fit = arrhenius.fit(chambers) catch Refusal(_) { continue }
+    fit = arrhenius.fit(chambers, law) catch Refusal(_) { continue }
     _ = prediction.predict(fit, asked) catch Refusal(reason) {
       if reason == :unclear_decay { continue }
-      expect reason == (start_refusal(chambers, asked) else :unbounded_life)
+      expect reason == (start_refusal(chambers, law, asked) else :unbounded_life)
       continue
     }
 
-    expect start_refusal(chambers, asked) is none
-    expect_as_modeled(chambers, asked)
+    expect start_refusal(chambers, law, asked) is none
+    expect_as_modeled(chambers, law, asked)
   }
 }
 
 // The names of the chambers whose rate, less t standard errors, is above the line's.
-fn above_the_line(chambers: [Chamber], confidence: F64) -> List<Text> {
+fn above_the_line(chambers: [Chamber], law: Law, confidence: F64) -> List<Text> {
   var names = List<Text>()
   if sample_freedom(chambers) == 0 { return names }
   t = student.critical_value(confidence, sample_freedom(chambers))
-  line = arrhenius_line(chambers)
-  for index, reading in log_rates(chambers) {
+  line = arrhenius_line(chambers, law)
+  for index, reading in log_rates(chambers, law) {
     least_rate = reading.y.exp() * (1.0 - t * reading.variance.sqrt())
     if least_rate > (line.a + line.b * reading.x).exp() { names.push(chambers[index].name) }
   }
@@ -285,13 +293,13 @@ fn above_the_line(chambers: [Chamber], confidence: F64) -> List<Text> {
 }
 
 // How each warning begins, in order.
-fn modeled_warnings(chambers: [Chamber], asked: Question) -> List<Text> {
+fn modeled_warnings(chambers: [Chamber], law: Law, asked: Question) -> List<Text> {
   var starts = List<Text>()
   if sample_freedom(chambers) == 0 { starts.push("with two measurements") }
   if chambers.size == 2 { starts.push("two chambers") }
 
-  too_fast = above_the_line(chambers, asked.confidence)
-  for index, reading in log_rates(chambers) {
+  too_fast = above_the_line(chambers, law, asked.confidence)
+  for index, reading in log_rates(chambers, law) {
     if reading.variance.sqrt() <= 0.25 { continue }
     name = chambers[index].name
     starts.push("chamber {name} has aged little")
@@ -306,7 +314,7 @@ fn modeled_warnings(chambers: [Chamber], asked: Question) -> List<Text> {
     }
   }
 
-  line = arrhenius_line(chambers)
+  line = arrhenius_line(chambers, law)
   if -line.b <= wider_t(chambers, line, asked.confidence) * line.var_b.sqrt() {
     starts.push("the activation energy's")
   }
@@ -316,17 +324,20 @@ fn modeled_warnings(chambers: [Chamber], asked: Question) -> List<Text> {
 }
 
 // Returns the report.
-fn expect_modeled_warnings(chambers: [Chamber], asked: Question) -> Text {
-  text = report.answer(arrhenius.fit(chambers), asked)
+fn expect_modeled_warnings(chambers: [Chamber], law: Law, asked: Question) -> Text {
+  text = report.answer(arrhenius.fit(chambers, law), asked)
   found = text.lines().filter(line => line.starts_with("Warning: "))
-  expected = modeled_warnings(chambers, asked)
+  expected = modeled_warnings(chambers, law, asked)
   expect found.size == expected.size
   for index, start in expected { expect found[index].starts_with("Warning: {start}") }
   text
 }
 
 // Some chambers are up to 20 times off the line, to either side.
-test "a report has the model's warnings, in order, wherever its chambers lie" (seed: u64) {
+test "a report has the model's warnings, in order, wherever its chambers lie" (
+  seed: u64,
+  law: Law,
+) {
   var rng = random.new(seed), contradicted = 0
   while contradicted < 2 {
     var chambers = varied_study(edit rng)
@@ -335,8 +346,8 @@ test "a report has the model's warnings, in order, wherever its chambers lie" (s
     }
 
     asked = varied_question(edit rng)
-    text = expect_modeled_warnings(chambers, asked) catch Refusal(_) { continue }
-    expect_as_modeled(chambers, asked)
+    text = expect_modeled_warnings(chambers, law, asked) catch Refusal(_) { continue }
+    expect_as_modeled(chambers, law, asked)
     if text.contains("has aged faster") { contradicted += 1 }
   }
 }
@@ -361,7 +372,10 @@ fn with_copies(chamber: Chamber, edit rng: random.Rng) -> Chamber {
   Chamber { ..chamber, samples }
 }
 
-test "a report has the model's warnings and intervals, whichever rows are copied" (seed: u64) {
+test "a report has the model's warnings and intervals, whichever rows are copied" (
+  seed: u64,
+  law: Law,
+) {
   var rng = random.new(seed), repeated = 0
   while repeated < 3 {
     var chambers = varied_study(edit rng)
@@ -370,8 +384,8 @@ test "a report has the model's warnings and intervals, whichever rows are copied
     }
 
     asked = varied_question(edit rng)
-    text = expect_modeled_warnings(chambers, asked) catch Refusal(_) { continue }
-    expect_as_modeled(chambers, asked)
+    text = expect_modeled_warnings(chambers, law, asked) catch Refusal(_) { continue }
+    expect_as_modeled(chambers, law, asked)
     if text.contains("is repeated") { repeated += 1 }
   }
 }

@@ -74,9 +74,11 @@ spec fn wider_factor(fit: Fit, confidence: Confidence) -> F64 {
 
 // The logarithm of the years from `start` to the question's end, at the line's rate for the shelf.
 spec fn log_life(fit: Fit, question: Question, start: F64) -> F64 {
-  at_unit_rate = match question.end {
-    :loss(loss) => (-(-loss / 100.0).log1p() / 365.25).ln()
-    :until(value) => {
+  at_unit_rate = match (fit.law, question.end) {
+    (:ekenstam, :loss(loss)) => (loss / (100.0 - loss) / 365.25).ln() - start.ln()
+    (:ekenstam, :until(value)) => ((start - value) / start / 365.25).ln() - value.ln()
+    (:first_order, :loss(loss)) => (-(-loss / 100.0).log1p() / 365.25).ln()
+    (:first_order, :until(value)) => {
       excess = (start - value) / value
       log_ratio = if excess.is_finite() { excess.log1p() } else { start.ln() - value.ln() }
       (log_ratio / 365.25).ln()
@@ -97,10 +99,12 @@ spec fn reaches(interval: Interval, estimate: F64, margin: F64) -> Bool {
     and interval.high == estimate + margin
 }
 
-spec fn needs_start(question: Question) -> Bool { question.end is :until(_) }
+spec fn needs_start(fit: Fit, question: Question) -> Bool {
+  not (fit.law == :first_order and question.end is :loss(_))
+}
 
 spec fn lacks_start(fit: Fit, question: Question) -> Bool {
-  needs_start(question)
+  needs_start(fit, question)
     and question.start is none
     and (fit.log_start is none or fit.sample_freedom == 0)
 }
@@ -119,9 +123,9 @@ spec fn may_have_ended(fit: Fit, question: Question) -> Bool {
 spec fn is_start_for(start: Start, fit: Fit, question: Question) -> Bool {
   t = factor_by_samples(fit, question.confidence)
   match start {
-    :not_needed => not needs_start(question)
-    :given(value) => needs_start(question) and question.start == value
-    :estimated(interval) => needs_start(question)
+    :not_needed => not needs_start(fit, question)
+    :given(value) => needs_start(fit, question) and question.start == value
+    :estimated(interval) => needs_start(fit, question)
       and question.start is none
       and fit.log_start is some(log)
       and interval.estimate == log.mean.exp()
@@ -184,11 +188,11 @@ pub fn predict(fit: Fit, question: Question) -> Prediction {
   x = arrhenius.reciprocal_kelvin(question.shelf)
   log_rate = line.height_at(x)
   margin = multiplier * line.variance_at(x).sqrt()
-  from_low = lifespan.log_years(starts.low, question.end) - log_rate
-  from_high = lifespan.log_years(starts.high, question.end) - log_rate
+  from_low = lifespan.log_years(fit.law, starts.low, question.end) - log_rate
+  from_high = lifespan.log_years(fit.law, starts.high, question.end) - log_rate
   years = Interval {
     low: min(from_low, from_high) - margin,
-    estimate: lifespan.log_years(starts.estimate, question.end) - log_rate,
+    estimate: lifespan.log_years(fit.law, starts.estimate, question.end) - log_rate,
     high: max(from_low, from_high) + margin,
   }.exp()
 
@@ -203,7 +207,7 @@ pub fn predict(fit: Fit, question: Question) -> Prediction {
 }
 
 fn start_of(fit: Fit, question: Question, t: F64) -> Start {
-  if question.end is :loss(_) { return :not_needed }
+  if not lifespan.depends_on_start(fit.law, question.end) { return :not_needed }
   if question.start is some(value) { return :given(value) }
   if fit.sample_freedom == 0 { fail Refusal.unknown_start }
 

@@ -1,7 +1,9 @@
 import math
 import random
+import ./decay { Law }
 import ./helpers {
-  chamber_of, exact_chamber, loss_question, noisy_chamber, true_rate, varied_question, varied_study,
+  chamber_of, exact_chamber, loss_question, noisy_chamber, share_left, true_rate, varied_question,
+  varied_study,
 }
 import ./measurements { Chamber }
 
@@ -18,6 +20,32 @@ test "exact data gives the time that the loss takes" (energy: Energy, shelf: She
   expect percent_left.is_near(F64(100 - loss), 1e-6)
   expect prediction.energy.estimate.is_near(F64(energy), 1e-6)
   expect prediction.log_factor.estimate.is_near(true_rate(F64(energy), 1e15).ln(), 1e-6)
+}
+
+test "exact data gives the true energy and life by either law, to either end and in any unit" (
+  law: Law,
+  energy: Energy,
+  shelf: Shelf,
+  loss: Percent,
+) {
+  left = 1.0 - F64(loss) / 100.0
+  for start in [1e-305, 1e-160, 0.03, 1200.0, 1e160, 1e308] {
+    chambers = [60.0, 75.0, 90.0].map(oven => {
+      rate = true_rate(F64(energy), oven)
+      readings = [0.0, 0.3, 2.0].map(decayed => (decayed / rate, start * share_left(law, decayed)))
+      chamber_of("at {oven}", oven, readings)
+    })
+
+    fit = arrhenius.fit(chambers, law)
+    for end in [End.loss(F64(loss)), End.until(start * left)] {
+      asked = Question { shelf: F64(shelf), end, confidence: 95 }
+      for found in [predict(fit, asked), predict(fit, Question { ..asked, start })] {
+        decayed = true_rate(F64(energy), F64(shelf)) * found.years.estimate * 365.25
+        expect share_left(law, decayed).is_near(left, 1e-8)
+        expect found.energy.estimate.is_near(F64(energy), 1e-6)
+      }
+    }
+  }
 }
 
 // Its logarithms miss their line by 0.01, -0.02 and 0.01, and the line drops by 1.
@@ -121,6 +149,13 @@ test "a life that no float can hold is refused" {
 
   too_close = [scattered_chamber(80, 0.01), scattered_chamber(80.000001, 0.011)]
   expect predict(arrhenius.fit(too_close), loss_question(20)) fails :unbounded_life
+}
+
+// By Ekenstam's law, even an infinite start would reach the end in a finite time.
+test "so is a start whose interval no float can hold" {
+  chambers = [exact_chamber(70, 0.01, start: 1.7e308), exact_chamber(90, 0.06, start: 1e308)]
+  asked = Question { shelf: 20, end: :until(1e307), confidence: 95 }
+  expect predict(arrhenius.fit(chambers, each(Law.all)), asked) fails :unbounded_life
 }
 
 // Simulated studies of a paper whose truth is known. `scatter` is that of a sample's logarithm, and

@@ -48,15 +48,17 @@ fn life_lines(years: Interval, question: Question) -> Text {
 }
 
 fn details(fit: Fit, predicted: Prediction, confidence: Confidence) -> Text {
+  law_line = if fit.law == :ekenstam { "Decay: Ekenstam's law\n" } else { "" }
   start_line = match predicted.start {
     :not_needed => ""
     :given(value) => "Starting value: {value} (given)\n"
     :estimated(start) => "Starting value: {with_interval(start, 4, "", confidence)}\n"
   }
 
+  energy = with_interval(predicted.energy, 4, " kJ/mol", confidence)
   """
 
-    {start_line}Activation energy: {with_interval(predicted.energy, 4, " kJ/mol", confidence)}
+    {law_line}{start_line}Activation energy: {energy}
     ln A: {with_interval(predicted.log_factor, 4, " for A per day", confidence)}
     Correlation of slope and intercept: {fit.line.correlation().to_fixed(5)}
 

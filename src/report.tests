@@ -1,5 +1,8 @@
 import random
-import ./helpers { chamber_of, loss_question, noisy_chamber, varied_question, varied_study }
+import ./decay { Law }
+import ./helpers {
+  chamber_of, loss_question, noisy_chamber, varied_law, varied_question, varied_study,
+}
 import ./refusal { Refusal }
 import ./measurements
 
@@ -24,8 +27,10 @@ table Scale | factor: F64 {
 
 // Checks that the chambers give either a refusal, or a report with only real numbers in it.
 fn expect_no_nonsense(chambers: [measurements.Chamber], question: Question) {
-  text = answer(arrhenius.fit(chambers), question) catch Refusal(_) { return }
-  expect not text.lower_ascii().contains("nan") and not text.lower_ascii().contains("inf")
+  for law in Law.all {
+    text = answer(arrhenius.fit(chambers, law), question) catch Refusal(_) { continue }
+    expect not text.lower_ascii().contains("nan") and not text.lower_ascii().contains("inf")
+  }
 }
 
 fn scaled_chamber(heat: Heat, time: Scale, value: Scale, wobble: u8) -> measurements.Chamber {
@@ -174,7 +179,7 @@ fn expect_table_reads_back(text: Str, fit: Fit) {
 test "a report reads back, with the exact intervals inside the printed ones" (seed: u64) {
   var rng = random.new(seed), answered = 0
   while answered < 5 {
-    fit = arrhenius.fit(varied_study(edit rng)) catch Refusal(_) { continue }
+    fit = arrhenius.fit(varied_study(edit rng), varied_law(edit rng)) catch Refusal(_) { continue }
     asked = varied_question(edit rng)
     exact = prediction.predict(fit, asked) catch Refusal(_) { continue }
     answered += 1
