@@ -1,5 +1,5 @@
 // Fits the Arrhenius law, ln(rate) = ln(A) - energy / (R × kelvin), to the chambers' rates.
-import ./decay { Law, LogStart, Rate }
+import ./decay { Law, LogStart, Rate, Scores }
 import ./measurements { Celsius, Chamber }
 import ./refusal { Refusal }
 import ./regression { Line, Point }
@@ -15,6 +15,7 @@ pub type Fit {
   pub readonly sample_freedom: Int,   // degrees of freedom for the scatter within the chambers
   pub readonly chamber_freedom: Int,  // and for the chambers' scatter around the line
   pub readonly log_start: LogStart?,  // from the day-0 readings, if there are any
+  pub readonly scores: Scores,
 }
   claim @line.slope < 0.0 and energy_of(@line) > 0.0
   claim @rates.size >= 2 and @chamber_freedom == @rates.size - 2
@@ -69,6 +70,7 @@ pub fn fit(chambers: [Chamber], law: Law = :first_order) -> Fit {
     sample_freedom: measured.freedom,
     chamber_freedom,
     log_start: measured.log_start,
+    scores: measured.scores,
   }
 }
 

@@ -27,9 +27,12 @@ pub fn Rate.has_barely_aged(self) -> Bool { @relative_error > max_relative_error
 // The logarithm of the paper's starting value, with its standard error.
 pub data LogStart { mean: F64, error: F64 }
 
+// How badly each law fits the samples. One that can't fit them at all has an infinite score.
+pub data Scores { chosen: F64, other: F64 }
+
 // `freedom` is the number of samples beyond the two that each chamber's line needs. It's 0 if
 // nothing shows the samples' scatter, and then each `relative_error` is only that of rounding.
-pub data Decay { rates: List<Rate>, freedom: Int, log_start: LogStart? }
+pub data Decay { rates: List<Rate>, freedom: Int, log_start: LogStart?, scores: Scores }
 
 // True if there's one rate for each chamber, in order, with its name, temperature, sample count and
 // whether its samples are all repeated.
@@ -101,7 +104,23 @@ pub fn measure(chambers: [Chamber], law: Law = :first_order) -> Decay {
     })
   }
 
-  Decay { rates, freedom, log_start: estimate_start(chambers, scatter) }
+  least_score = F64(freedom) * resolution * resolution
+  scores = Scores {
+    chosen: max(math.sum_of(trends, trend => trend.score), least_score),
+    other: max(score_of(law.other(), chambers), least_score),
+  }
+
+  Decay { rates, freedom, log_start: estimate_start(chambers, scatter), scores }
+}
+
+// This can't fail, since the law that wasn't chosen mustn't cause a refusal.
+fn score_of(law: Law, chambers: [Chamber]) -> F64 {
+  math.sum_of(chambers, chamber => law.trend(chamber.samples)?.score else F64.infinity())
+}
+
+fn squares_about_mean(numbers: [F64]) -> F64 {
+  mean = math.sum(numbers) / F64(numbers.size)
+  math.sum_of(numbers, number => (number - mean).powi(2))
 }
 
 // A few day-0 readings can agree by luck, so their scatter is taken as at least the pooled one.
@@ -113,10 +132,8 @@ fn estimate_start(chambers: [Chamber], pooled_scatter: F64) -> LogStart? {
 
   logs = unaged.map(sample => sample.value.ln())
   count = F64(logs.size)
-  mean = math.sum(logs) / count
-  squares = math.sum_of(logs, log => (log - mean).powi(2))
-  own_scatter = if logs.size > 1 { (squares / (count - 1.0)).sqrt() } else { 0.0 }
-  LogStart { mean, error: max(own_scatter, pooled_scatter) / count.sqrt() }
+  own_scatter = if logs.size > 1 { (squares_about_mean(logs) / (count - 1.0)).sqrt() } else { 0.0 }
+  LogStart { mean: math.sum(logs) / count, error: max(own_scatter, pooled_scatter) / count.sqrt() }
 }
 
 fn has_third_reading(chamber: Chamber) -> Bool {

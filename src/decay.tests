@@ -73,3 +73,40 @@ test "an Ekenstam rate that no float can hold is refused" {
   expect measure(chambers, :ekenstam) fails :out_of_range
   expect measure(chambers, :first_order) succeeds
 }
+
+// The values over their fitted ones are 8/9, 11/9 and 7/9.
+test "both laws' scores for the line that was worked out by hand" {
+  chambers = [chamber_of("A", 80, [(0, 1), (1, 1), (2, 0.5)])]
+  by_first_order = F64(2).ln().powi(2) / 6.0
+  by_ekenstam = math.sum_of([8.0 / 11.0, 11.0 / 7.0, 7.0 / 8.0], ratio => ratio.ln().powi(2)) / 3.0
+  expect measure(chambers, :first_order).scores.chosen.is_near(by_first_order, 1e-12)
+  expect measure(chambers, :first_order).scores.other.is_near(by_ekenstam, 1e-12)
+  expect measure(chambers, :ekenstam).scores.chosen.is_near(by_ekenstam, 1e-12)
+  expect measure(chambers, :ekenstam).scores.other.is_near(by_first_order, 1e-12)
+}
+
+test "rounding can't favor a law, where both fit exactly" {
+  chambers = [chamber_of("A", 80, [(0, 1), (1, 1.0 - 1e-6), (2, 1.0 - 2e-6), (3, 1.0 - 3e-6)])]
+  scores = measure(chambers, each(Law.all)).scores
+  expect scores.chosen == scores.other and scores.chosen.is_near(2e-18, 1e-30)
+}
+
+// In turn, Ekenstam's line goes below zero, and its sums overflow.
+test "a law that can't fit has an infinite score, and refuses nothing unless it's chosen" {
+  readings: List<(F64, F64)> =
+    each([(0, 50), (1, 100), (10, 0.01)], [(0, 1e300), (1, 1), (2, 1e-300)])
+  chambers = [chamber_of("A", 80, readings)]
+  expect measure(chambers, :first_order).scores.other == F64.infinity()
+  expect measure(chambers, :ekenstam) fails _
+}
+
+test "a law that finds no decay still has its score" {
+  chambers = [chamber_of("A", 80, [(0, 10), (1, 100), (2, 60), (3, 40)])]
+  expect measure(chambers, :first_order) fails :no_decay("A")
+  expect measure(chambers, :ekenstam).scores.other.is_finite()
+}
+
+test "the chosen law's score can be infinite too, without a refusal" {
+  chambers = [chamber_of("A", 80, [(0, 0.01), (9, 100), (10, 50)])]
+  expect measure(chambers, :ekenstam).scores.chosen == F64.infinity()
+}

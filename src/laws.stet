@@ -8,12 +8,18 @@ pub type Law =
   | first_order  // value = start × exp(-rate × days)
   | ekenstam     // 1 / value = 1 / start + rate × days
 
+pub table Law.other(self) -> Law {
+  :first_order => :ekenstam
+  :ekenstam    => :first_order
+}
+
 // One law's fit to one chamber. A sample's misfit is relative to its value, so it has no unit.
 data Trend {
   unit: F64 = 1.0,  // what the values were divided by
   rate: F64,
   rate_error: F64,  // the rate's standard error, if the samples' scatter is 1
   misfit: F64,
+  score: F64,  // the misfit in logarithms, which is fair to both laws
   shows_decay: Bool,
 }
 
@@ -32,6 +38,7 @@ fn first_order_trend(samples: [Sample]) -> Trend? {
     rate: -line.slope,
     rate_error: line.slope_variance.sqrt(),
     misfit: line.misfit,
+    score: line.misfit,
     shows_decay: is_falling(line),
   }
 }
@@ -49,7 +56,17 @@ fn ekenstam_trend(samples: [Sample]) -> Trend? {
     rate: line.slope,
     rate_error: line.slope_variance.sqrt(),
     misfit: line.misfit,
+    score: ekenstam_score(points, line),
     shows_decay: line.slope * line.span > resolution * line.center_y,
+  }
+}
+
+fn ekenstam_score(reciprocals: [Point], line: Line) -> F64 {
+  log_ratios = reciprocals.map(point => (line.height_at(point.x) / point.y).ln())
+  if log_ratios.all(log => log.is_finite()) {
+    squares_about_mean(log_ratios)
+  } else {
+    F64.infinity()
   }
 }
 

@@ -605,3 +605,53 @@ test "without day 0, Ekenstam's law needs a given start, even for a loss" with s
       == refused("the starting value can't be estimated: give --start")
   })
 }
+
+test "a paper that follows Ekenstam's law gets a warning of that, ahead of any other"
+    with scenarios {
+  expected = """
+    Shelf life at 20 °C, until 75% is lost:
+      29.2 years (95% interval: 2.87 to 297)
+    Warning: the other decay law fits clearly better, so the life may be far off: try --decay ekenstam.
+    Warning: chamber A has aged little beyond the scatter, so the intervals are approximate.
+    Warning: chamber B has aged little beyond the scatter, so the intervals are approximate.
+
+    Activation energy: 65.18 kJ/mol (95% interval: 34.47 to 95.88)
+    ln A: 17.79 for A per day (95% interval: 7.504 to 28.08)
+    Correlation of slope and intercept: -0.99982
+
+    Chamber  °C  Samples  Rate per day  Std. error
+    A        60        4       0.00227       86.3%
+    B        70        4       0.00601       32.5%
+    C        80        4        0.0132       14.9%
+    D        90        4        0.0221        8.8%
+
+    """
+  with_tool(() => {
+    expect run_on_polymerization("--loss 75") == CommandResult { stdout: expected }
+  })
+}
+
+test "and so does a first-order paper that's fitted by Ekenstam's law" with scenarios {
+  expected = """
+    Shelf life at 18 °C, until 50% is lost:
+      317 years (90% interval: 209 to 478)
+    Warning: the other decay law fits clearly better, so the life may be far off: try --decay first-order.
+
+    Decay: Ekenstam's law
+    Starting value: 62.32 (90% interval: 61.19 to 63.47)
+    Activation energy: 103.2 kJ/mol (90% interval: 97.42 to 109.1)
+    ln A: 26.85 for A per day (90% interval: 24.84 to 28.86)
+    Correlation of slope and intercept: -0.99948
+
+    Chamber  °C  Samples  Rate per day  Std. error
+    A        60        5     0.0000295        5.1%
+    B        70        5     0.0000907        5.0%
+    C        80        5      0.000251        5.3%
+    D        90        5       0.00064        5.3%
+
+    """
+  with_tool(() => {
+    expect run_command("tensile.csv --shelf 18 --loss 50 --decay ekenstam --confidence 90")
+      == CommandResult { stdout: expected }
+  })
+}

@@ -292,10 +292,40 @@ fn above_the_line(chambers: [Chamber], law: Law, confidence: F64) -> List<Text> 
   names
 }
 
+fn score(chambers: [Chamber], law: Law) -> F64 {
+  var squares = 0.0
+  for index, line in decay_lines(chambers, law) {
+    var logs = List<F64>(), sum = 0.0
+    for sample in chambers[index].samples {
+      height = line.a + line.b * sample.days
+      fitted = if law == :ekenstam { 1.0 / height } else { height.exp() }
+      if fitted <= 0.0 { return F64.infinity() }
+      logs.push((sample.value / fitted).ln())
+      sum += (sample.value / fitted).ln()
+    }
+
+    for log in logs { squares += (log - sum / F64(logs.size)).powi(2) }
+  }
+
+  max(squares, F64(sample_freedom(chambers)) * 1e-18)
+}
+
 // How each warning begins, in order.
 fn modeled_warnings(chambers: [Chamber], law: Law, asked: Question) -> List<Text> {
   var starts = List<Text>()
-  if sample_freedom(chambers) == 0 { starts.push("with two measurements") }
+  freedom = sample_freedom(chambers)
+  if freedom > 0 {
+    t = student.critical_value(asked.confidence, freedom)
+    for (other, name) in [(Law.first_order, "first-order"), (Law.ekenstam, "ekenstam")] {
+      if score(chambers, law) > score(chambers, other) * (1.0 + t.powi(2) / F64(freedom)) {
+        starts.push(
+          "the other decay law fits clearly better, so the life may be far off: try --decay {name}."
+        )
+      }
+    }
+  }
+
+  if freedom == 0 { starts.push("with two measurements") }
   if chambers.size == 2 { starts.push("two chambers") }
 
   too_fast = above_the_line(chambers, law, asked.confidence)

@@ -1,12 +1,13 @@
 // Doubts that a conservator should hear, though they don't stop a prediction.
 import ./arrhenius { Fit }
-import ./decay { Rate }
+import ./decay { Law, Rate }
 import ./measurements { Celsius }
 import ./prediction { Prediction }
 import ./regression { Line }
 
 pub type Warning =
   | scatter_unseen
+  | better_law(Law)
   | two_chambers
   | barely_aged(chamber: Text)
   | faster_than_line(chamber: Text)
@@ -18,6 +19,8 @@ pub fn Warning.message(self) -> Text {
   match self {
     :scatter_unseen => "with two measurements in each chamber, scatter can pass for decay, "
       + "so the intervals are approximate"
+    :better_law(law) => "the other decay law fits clearly better, so the life may be far off: "
+      + "try --decay {law.name.replace("_", "-")}"
     :two_chambers =>
       "two chambers always fit a line, so the intervals assume that chambers differ by only 5%"
     :barely_aged(chamber) =>
@@ -41,6 +44,12 @@ spec fn contradicts_line(rate: Rate, fit: Fit, t: F64) -> Bool {
     and rate.per_day - t * (rate.per_day * rate.relative_error) > line_rate
 }
 
+// The samples show their scatter, and the chosen law's score exceeds the other's times 1 + t² / f.
+spec fn is_outscored(fit: Fit, t: F64) -> Bool {
+  fit.sample_freedom > 0
+    and fit.scores.chosen > fit.scores.other * (1.0 + t * t / F64(fit.sample_freedom))
+}
+
 pub fn find(fit: Fit, predicted: Prediction, shelf: Celsius) -> List<Warning> {
   // If the samples can't show their scatter, that's said first. If they can, it isn't said.
   claim if fit.sample_freedom == 0 {
@@ -48,6 +57,14 @@ pub fn find(fit: Fit, predicted: Prediction, shelf: Celsius) -> List<Warning> {
   } else {
     not result.has(:scatter_unseen)
   }
+
+  // A law is suggested just when it fits clearly better, and then that's said first. It's never the
+  // one that was chosen.
+  claim every law: Law {
+    result.has(:better_law(law)) == (law != fit.law and is_outscored(fit, predicted.sample_t))
+  }
+
+  claim if is_outscored(fit, predicted.sample_t) { result.size > 0 and result[0] is :better_law(_) }
 
   // Each of the others is given just when NOTES.md says. The limit is written out, so that a slip
   // in the constant would show.
@@ -73,13 +90,22 @@ pub fn find(fit: Fit, predicted: Prediction, shelf: Celsius) -> List<Warning> {
   claim result.has(:hot_shelf) == every rate in fit.rates { shelf > rate.celsius }
 
   var warnings = List<Warning>()
-  if fit.sample_freedom == 0 { warnings.push(:scatter_unseen) }
+  if fit.sample_freedom == 0 {
+    warnings.push(:scatter_unseen)
+  } else if other_law_fits_better(fit, predicted.sample_t) {
+    warnings.push(:better_law(fit.law.other()))
+  }
+
   if fit.chamber_freedom == 0 { warnings.push(:two_chambers) }
   warnings.append(about_aging(fit, predicted.sample_t))
   warnings.append(about_repeats(fit))
   if predicted.energy.low <= 0.0 { warnings.push(:energy_may_be_zero) }
   if fit.rates.all(rate => rate.celsius < shelf) { warnings.push(:hot_shelf) }
   warnings
+}
+
+fn other_law_fits_better(fit: Fit, t: F64) -> Bool {
+  fit.scores.chosen > fit.scores.other * (1.0 + t * t / F64(fit.sample_freedom))
 }
 
 fn about_aging(fit: Fit, t: F64) -> List<Warning> {
