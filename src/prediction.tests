@@ -175,15 +175,22 @@ table Study        | ovens: [F64]                   | samples: Int | days: F64? 
   precise_three    | [50.0, 80.0, 90.0]             | 8            | 90.0       | 0.005        | 0.05
 }
 
-fn simulated_chamber(study: Study, celsius: F64, edit rng: random.Rng) -> Chamber {
+fn simulated_chamber(study: Study, law: Law, celsius: F64, edit rng: random.Rng) -> Chamber {
   rate = true_rate(100, celsius) * (study.chamber_scatter * rng.normal()).exp()
-  last_day = study.days else (0.6 / true_rate(100, celsius))
+  decayed = if law == :ekenstam { F64(0.6).expm1() } else { 0.6 }
+  last_day = study.days else (decayed / true_rate(100, celsius))
   readings = List.filled_by(study.samples, index => {
     days = last_day * F64(index) / F64(study.samples - 1)
-    (days, 100.0 * (study.scatter * rng.normal() - rate * days).exp())
+    (days, 100.0 * share_left(law, rate * days) * (study.scatter * rng.normal()).exp())
   })
 
   chamber_of("at {celsius}", celsius, readings)
+}
+
+// The years until only the share `left` of a simulated paper's value is left.
+fn true_life(law: Law, shelf: F64, left: F64) -> F64 {
+  decayed = if law == :ekenstam { 1.0 / left - 1.0 } else { -left.ln() }
+  decayed / true_rate(100, shelf) / 365.25
 }
 
 // Controls that only wobble are taken for decay in 2.5% of studies, which no rule can help.
@@ -204,19 +211,25 @@ test "one oven with room controls seldom gets a life, since it would be wrong" {
 test "a 95% interval holds the true life in 95% of studies or more, but not in all" {
   set_time_limit(120s)
   study = each(Study.all)
-  true_years = F64(2).ln() / true_rate(100, 20) / 365.25
+  law = each(Law.all)
+  end = each(End.loss(50), End.until(50))
+  start: Value? = if study == :before_and_after { 100.0 } else { none }
+  true_years = true_life(law, 20, 0.5)
 
   var rng = random.new(1), predicted = 0, held = 0
   for _ in 0..2000 {
-    chambers = study.ovens.map(oven => simulated_chamber(study, oven, edit rng))
-    fit = arrhenius.fit(chambers) catch :no_decay(_) { continue }
-    years = predict(fit, loss_question(20)).years
+    chambers = study.ovens.map(oven => simulated_chamber(study, law, oven, edit rng))
+    fit = arrhenius.fit(chambers, law) catch :no_decay(_) { continue }
+    years = predict(fit, Question { shelf: 20, start, end, confidence: 95 }).years
     predicted += 1
     if years.low <= true_years <= years.high { held += 1 }
   }
 
   expect predicted >= if study == :one_barely_aged { 1000 } else { 1980 }
-  expect 0.935 <= F64(held) / F64(predicted) < 1.0
+  expect F64(held) / F64(predicted) >= 0.935
+
+  // An estimated start adds its whole margin to the rate's, and then every interval may hold.
+  if law == :first_order and end is :loss(_) { expect held < predicted }
 }
 
 const shelves = [-18.0, 20.0, 75.0, 110.0]
@@ -230,31 +243,26 @@ fn share_holding(intervals: [Interval], truth: F64) -> F64 {
   F64(intervals.count(interval => interval.low <= truth <= interval.high)) / F64(intervals.size)
 }
 
-// `lives` has a share for each of the shelves.
-fn coverage_of(study: Study, confidence: Confidence) -> Coverage {
+// `lives` has a share for each of the shelves. The start is given.
+fn coverage_of(study: Study, law: Law, confidence: Confidence) -> Coverage {
+  questions = shelves.map(shelf => Question { shelf, start: 100.0, end: :loss(10), confidence })
   var rng = random.new(2), answers = List<List<Prediction>>()
   for _ in 0..2000 {
-    chambers = study.ovens.map(oven => simulated_chamber(study, oven, edit rng))
-    fit = arrhenius.fit(chambers) catch :no_decay(_) { continue }
-    answers.push(
-      shelves.map(
-        shelf => predict(fit, loss_question(shelf, 10, confidence))
-      ) catch :unclear_decay {
-        continue
-      }
-    )
+    chambers = study.ovens.map(oven => simulated_chamber(study, law, oven, edit rng))
+    fit = arrhenius.fit(chambers, law) catch :no_decay(_) { continue }
+    answers.push(questions.map(asked => predict(fit, asked)) catch :unclear_decay { continue })
   }
 
   Coverage {
     answered: answers.size,
     lives: List.filled_by(shelves.size, index => {
-      true_years = -F64(0.9).ln() / true_rate(100, shelves[index]) / 365.25
+      true_years = true_life(law, shelves[index], 0.9)
       share_holding(answers.map(answer => answer[index].years), true_years)
     }),
     energy: share_holding(answers.map(answer => answer[0].energy), 100),
     log_factor: share_holding(
       answers.map(answer => answer[0].log_factor),
-      true_rate(100, 1e15).ln(),
+      (true_rate(100, 1e15) / if law == :ekenstam { 100.0 } else { 1.0 }).ln(),
     ),
   }
 }
@@ -265,9 +273,10 @@ fn coverage_of(study: Study, confidence: Confidence) -> Coverage {
 test "each interval holds its truth as often as it says, at any level and for any shelf" {
   set_time_limit(120s)
   study = each(Study.all)
+  law = each(Law.all)
   confidence = each(50.0, 80.0, 95.0, 99.0)
 
-  coverage = coverage_of(study, confidence)
+  coverage = coverage_of(study, law, confidence)
   expect coverage.answered >= match study {
     :one_barely_aged => 1000
     :few_samples if confidence == 99.0 => 1600  // Its t is 9.9, so decay is often unclear.
@@ -280,4 +289,26 @@ test "each interval holds its truth as often as it says, at any level and for an
     expect share >= level - allowed
     if study is :uneven_two | :before_and_after { expect share <= level + allowed }
   }
+}
+
+// The shelf is among the ovens and the end is near the start, so the start's doubt matters most.
+// The allowance for chance is as above.
+test "an estimated start, and a short life from it, hold as often as they say" {
+  set_time_limit(120s)
+  study = each(Study.all.filter(kind => kind.samples > 2))
+  law = each(Law.all)
+  confidence = each(80.0, 95.0)
+  left = 1.0 - 8.0 * study.scatter
+  asked = Question { shelf: 80, end: :until(100.0 * left), confidence }
+
+  var rng = random.new(3), answers = List<Prediction>()
+  while answers.size < 2000 {
+    chambers = study.ovens.map(oven => simulated_chamber(study, law, oven, edit rng))
+    answers.push(predict(arrhenius.fit(chambers, law), asked) catch Refusal(_) { continue })
+  }
+
+  level = confidence / 100.0
+  least = level - 3.0 * (level * (1.0 - level) / 2000.0).sqrt()
+  expect share_holding(answers.map(answer => answer.start.interval()), 100) >= least
+  expect share_holding(answers.map(answer => answer.years), true_life(law, 80, left)) >= least
 }

@@ -1,12 +1,13 @@
 #!/bin/sh
 # Runs the built program, $PROGRAM, on a million measurements, on those pasted twice, and on a great
-# many chambers.
+# many chambers, by either law.
 set -eu
 
 # Writes CHAMBERS chambers of SAMPLES samples each, from a paper whose activation energy is
 # 100 kJ/mol and whose half-life at 20 °C is 500 years. Chambers and samples both have scatter.
+# The decay is first order, unless a third argument says ekenstam.
 study() {
-  awk -v chambers="$1" -v samples="$2" 'BEGIN {
+  awk -v chambers="$1" -v samples="$2" -v law="${3:-}" 'BEGIN {
     print "chamber,celsius,days,value"
     for (c = 0; c < chambers; c++) {
       celsius = 60 + 10 * (c % 4)
@@ -14,7 +15,8 @@ study() {
       bias = int(c / 4) % 2 ? 1.02 : 1 / 1.02
       for (s = 0; s < samples; s++) {
         decayed = 0.6 * s / (samples - 1)
-        printf "c%d,%d,%.6f,%.6f\n", c, celsius, decayed / rate, 100 * exp(-decayed * bias) * (s % 2 ? 1.001 : 1)
+        left = law == "ekenstam" ? 1 / (1 + decayed * bias / log(2)) : exp(-decayed * bias)
+        printf "c%d,%d,%.6f,%.6f\n", c, celsius, decayed / rate, 100 * left * (s % 2 ? 1.001 : 1)
       }
     }
   }'
@@ -39,6 +41,16 @@ test "$named" = 'c0 c1 c2 c4 c5 c6 c7 '
 study 100000 3 | "$PROGRAM" - --shelf 20 --loss 50 > out
 expect_text out '  500 years'
 expect_text out 'Activation energy: 100 kJ/mol'
+
+for shape in '8 125001' '100000 3'; do
+  study $shape ekenstam > ekenstam.csv
+  timeout 60 "$PROGRAM" ekenstam.csv --shelf 20 --until 50 --decay ekenstam > out
+  expect_text out '  500 years'
+  expect_text out 'Starting value: 100 '
+  expect_text out 'Activation energy: 100 kJ/mol'
+  timeout 60 "$PROGRAM" ekenstam.csv --shelf 20 --until 50 > out
+  expect_text out 'try --decay ekenstam'
+done
 
 # Fifty thousand chambers are still one temperature.
 code=0
