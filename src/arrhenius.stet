@@ -107,6 +107,8 @@ const least_chamber_variance = 0.05 * 0.05
 // Mandel's estimate of the variance that adds: the least that brings the misfit down to what chance
 // would give.
 fn chamber_variance(points: [Point]) -> F64 {
+  claim if fails { fails Refusal.out_of_range }
+
   expected_misfit = F64(points.size - 2)
   if points.size == 2 or line_through(points).misfit <= expected_misfit { return 0 }
 

@@ -83,6 +83,19 @@ pub fn measure(chambers: [Chamber], law: Law = :first_order) -> Decay {
     (result.log_start is not none) == has_unaged_sample(chambers)
   }
 
+  // The chosen law alone gives the rates, and decides whether there are any.
+  claim succeeds == every chamber in chambers {
+    falling_trend(chamber, law) returns trend and trend.per_day() succeeds
+  }
+
+  claim if succeeds {
+    every index, chamber in chambers {
+      result.rates[index].per_day == falling_trend(chamber, law).per_day()
+    }
+  }
+
+  claim never (fails Refusal.single_temperature)
+
   trends = chambers.map(chamber => falling_trend(chamber, law))
   shows_scatter = chambers.any(chamber => has_third_reading(chamber))
   freedom = if shows_scatter { chambers.sum(chamber => chamber.samples.size - 2) } else { 0 }

@@ -15,6 +15,12 @@ pub data Interval { low: F64, estimate: F64, high: F64 }
 pub type Start = not_needed | given(Value) | estimated(Interval)
 
 fn Start.interval(self) -> Interval {
+  claim if self is :given(value) {
+    result == Interval { low: value, estimate: value, high: value }
+  }
+
+  claim if self is :estimated(interval) { identical(result, interval) }
+
   match self {
     :not_needed => around(100, 0)  // Every start has the same life, so call it 100%.
     :given(value) => around(value, 0)
