@@ -118,6 +118,7 @@ fn OvenDoubt.of_height_at(self, x: F64) -> F64 {
 // samples replaced by exact ones, which line up as well as any luck could.
 test "where scatter shows, no interval is narrower than ovens that differ by 5% call for" (
   seed: u64,
+  law: Law,
 ) {
   var rng = random.new(seed), answered = 0
   while answered < 10 {
@@ -130,7 +131,7 @@ test "where scatter shows, no interval is narrower than ovens that differ by 5% 
     freedom = chambers.sum(chamber => chamber.samples.size - 2)
     if freedom == 0 { continue }
     asked = varied_question(edit rng)
-    fit = arrhenius.fit(chambers) catch Refusal(_) { continue }
+    fit = arrhenius.fit(chambers, law) catch Refusal(_) { continue }
     found = predict(fit, asked) catch Refusal(_) { continue }
     answered += 1
 
