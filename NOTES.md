@@ -1,34 +1,18 @@
 # Notes
 
 ## Open questions about the spec
-1. **Should Ekenstam's weights change, or is this another exception to rule 3?** Weighting a reading by
-   its own value squared favors those that came out high, which lowers every rate by about 1.5 times the
-   scatter squared: 0.1% at 3% scatter, and 6% at 20%. More samples narrow the interval and leave that
-   bias. With 50 samples a chamber at 60 to 90 °C and a given start, the 95% interval held the life this
-   often, in 600 simulated studies each:
-
-   | Scatter | 4 chambers, shelf at 20 °C | at 75 °C | 16 chambers, shelf at 20 °C | at 75 °C |
-   |-|-|-|-|-|
-   | 10% | 99% | 99% | 97% | 96% |
-   | 20% | 99% | 94% | 95% | 43% |
-   | 30% | 98% | 85% | 93% | 4% |
-
-   The program uses the weights that were asked for. Fitting the law to ln(value) should remove the bias,
-   but would change the Ekenstam numbers that were agreed.
-2. **Is an `--until` next to an estimated start an exception too?** With four day-0 readings that scatter
-   by 3%, and an end 1% below the true start, 94% of simulated studies were refused, and the 95% interval
-   missed in 5% to 6% of the rest. A paper that's exactly at the end still gets a life in up to 2.5% of
-   studies. The program refuses just as rule 14 says.
+None.
 
 ## Rules that must always hold
 1. I get no lifetime from data at a single temperature, however many chambers supplied it.
 2. I get no lifetime from a fit whose activation energy is zero or negative.
 3. A distant extrapolation never looks surer than it is. Under either law, the interval carries the
    uncertainty of the slope, of the intercept and their correlation, and of any estimated start. It
-   holds the truth as often as it says, with four exceptions. It can miss more often with only two
-   chambers, with a chamber that has barely aged, and with two measurements in each chamber. And where
+   holds the truth as often as it says, with six exceptions. It can miss more often with only two
+   chambers, with a chamber that has barely aged, and with two measurements in each chamber. Where
    chambers differ by 15% or more, a hot shelf can miss a little too often (7% at 110 °C in my
-   simulations).
+   simulations). And it can miss more often by Ekenstam's law with hundreds of samples that scatter by
+   20% or more, and with an `--until` within about 1% of an estimated start.
 4. If my paper's decay follows the law that I chose, first order or Ekenstam's, and the Arrhenius law,
    exact data gives me its true activation energy and lifetime, in any unit. Decay that follows neither
    law gets no model or warning of its own.
