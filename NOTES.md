@@ -1,7 +1,10 @@
 # Notes
 
 ## Open questions about the spec
-None.
+1. **Is standard error the right place for the warnings under `--brief`?** The row was asked for in place
+   of the report, with no word on warnings, but rules 8, 10, 11 and 13 say that they're always given. So
+   they follow the row on standard error. A terminal shows them right under it, and a file or a pipe
+   gets only the row. A spreadsheet therefore doesn't show which of its rows had a warning.
 
 ## Rules that must always hold
 1. I get no lifetime from data at a single temperature, however many chambers supplied it.
@@ -38,6 +41,11 @@ None.
     unrounded low end.
 15. A start is never guessed. If one is needed and I give none, I'm refused unless there's a day-0
     reading and my measurements show their scatter.
+16. With `--brief`, the row's numbers are the ones that the full report gives for the same file and
+    options, written the same way. I get a row just when I'd get a report, and otherwise the same message
+    and exit code.
+17. `--brief` hides no warning. I get the report's warnings, in its words and order, on standard error
+    right after the row. Standard output has the row and nothing else.
 
 ## Other rules that a user would notice
 - A chamber that shows no decay refuses the whole file, and is named. It's never dropped silently.
@@ -66,6 +74,8 @@ None.
 - Where a rate is above a first fit of the line, its error is taken relative to the line's rate, so
   that a barely aged chamber can't gain weight by luck. That can take it past 50% only for a chamber
   that's named as barely aged. Any other chamber that's far off the line widens the intervals.
+- With `--brief`, a warning that can't be written is a failure to write. It exits 2, though the row has
+  been printed by then.
 - `--confidence` is from 50 to below 100, and `--loss` is above 0 and below 100. A year is 365.25 days.
 - `--until` and `--start` are finite and above 0, and are printed unrounded. A bad `--start` exits 2
   even where a good one would be ignored.
