@@ -1,8 +1,9 @@
 // paperlife FILE --shelf CELSIUS (--loss PERCENT | --until VALUE) [--start VALUE]
-//   [--decay LAW] [--confidence PERCENT]
+//   [--decay LAW] [--confidence PERCENT] [--brief]
 import cli
 import io
 import system
+import unix { Stderr }
 import ./arrhenius
 import ./decay { Law }
 import ./lifespan { End, Loss }
@@ -21,6 +22,7 @@ data Options {
   start: Value?,  // the paper's value today (estimated from day 0 by default)
   law: Law = :first_order,  // the law by which the value falls
   confidence: Confidence = 95.0,  // the confidence level of the intervals
+  brief: Bool,  // print the row shelf,years,low,high in place of the report (warnings go to stderr)
 } where (loss is none) != (until is none), "give exactly one of --loss and --until"
 
 Options is cli.Cli {
@@ -30,7 +32,8 @@ Options is cli.Cli {
   until as "--until VALUE",
   start as "--start VALUE",
   law as "--decay LAW",
-  confidence as "--confidence PERCENT"
+  confidence as "--confidence PERCENT",
+  brief as "--brief"
 }
 
 fn Options.question(self) -> Question {
@@ -60,8 +63,11 @@ claim before io.write_stdout(text) {
 spec fn is_answer(text: [u8], input: [u8], options: Options) -> Bool {
   measurements.read(input) returns chambers
     and arrhenius.fit(chambers, options.law) returns fit
-    and report.answer(fit, options.question()) returns answer
-    and text == answer.bytes
+    and if options.brief {
+      report.brief_answer(fit, options.question()) returns brief and text == brief.row.bytes
+    } else {
+      report.answer(fit, options.question()) returns answer and text == answer.bytes
+    }
 }
 
 fn run(options: Options) {
@@ -75,7 +81,7 @@ fn run(options: Options) {
 
   claim never uses Stdout except [io.write_stdout]
 
-  // A run that succeeds has read its input once, and printed one report.
+  // A run that succeeds has read its input once, and printed one report or row.
   claim if succeeds {
     io.Reader.read_all.calls.size == 1
       and io.write_stdout.calls.size == 1
@@ -83,7 +89,19 @@ fn run(options: Options) {
   }
 
   chambers = measurements.read(io.reader_or_stdin(options.file.path()).read_all())
-  io.write_stdout(report.answer(arrhenius.fit(chambers, options.law), options.question()))
+  fit = arrhenius.fit(chambers, options.law)
+  if options.brief {
+    brief = report.brief_answer(fit, options.question())
+    io.write_stdout(brief.row)
+    if not brief.warnings.is_empty() { write_stderr(brief.warnings) }
+  } else {
+    io.write_stdout(report.answer(fit, options.question()))
+  }
+}
+
+// io.print_error would ignore a failure, and a row whose warnings were lost would pass for sound.
+fn write_stderr(text: Str) {
+  if Stderr.write(text) is :failed(reason) { fail io.Error { path: "standard error", reason } }
 }
 
 fn complain(exit_code: u8, message: Str) -> u8 {

@@ -655,3 +655,76 @@ test "and so does a first-order paper that's fitted by Ekenstam's law" with scen
       == CommandResult { stdout: expected }
   })
 }
+
+test "--brief prints the life as a row, in place of the report" with scenarios {
+  (options, row) = each(
+    ("--shelf 20 --loss 50", "20,216,144,322\n"),
+    ("--shelf 85 --loss 5", "85,0.00704,0.00642,0.00773\n"),
+    ("--shelf -90 --loss 50 --confidence 99", "-90,2.74e13,338000000000,2.22e15\n"),
+    ("--shelf 2e1 --until 30", "20,228,150,344\n"),
+  )
+  with_tool(() => {
+    expect run_command("- {options} --brief", input: tensile) == CommandResult { stdout: row }
+  })
+}
+
+test "--brief goes with Ekenstam's law, and takes no value" with scenarios {
+  with_tool(() => {
+    expect run_command("- --shelf -18 --until 300 --decay ekenstam --brief", input: polymerization)
+      == CommandResult { stdout: "-18,211000,60800,734000\n" }
+
+    scenarios.write_file("paper.csv", polymerization)
+    options = "--shelf 12.5 --until 300 --start 650 --decay ekenstam --confidence 90"
+    expect run_command("--brief paper.csv {options}")
+      == CommandResult { stdout: "12.5,966,546,1710\n" }
+    expect run_command("--brief=yes paper.csv {options}") == CommandResult {
+      exit_code: 2,
+      stderr: "paperlife: --brief doesn't take a value (see --help)\n",
+    }
+  })
+}
+
+test "with --brief, a refusal, a malformed file or a bad option gives its message and no row"
+    with scenarios {
+  torn = tensile.replace("55.2", "torn")
+  with_tool(() => {
+    expect run_on_polymerization("--until 1185 --decay ekenstam --brief")
+      == refused("the paper may already be at the --until value")
+    expect run_command("- --shelf 20 --loss 50 --brief", input: torn) == CommandResult {
+      exit_code: 2,
+      stderr: "paperlife: line 8: value has to be a number above 0\n",
+    }
+
+    expect run_command("tensile.csv --shelf 20 --brief") == CommandResult {
+      exit_code: 2,
+      stderr: "paperlife: give exactly one of --loss and --until (see --help)\n",
+    }
+  })
+}
+
+test "with --brief, the warnings go to standard error" with scenarios {
+  warnings = """
+    Warning: with two measurements in each chamber, scatter can pass for decay, so the intervals are approximate.
+    Warning: the shelf is hotter than every chamber: check that --shelf is in °C.
+
+    """
+  with_tool(() => {
+    expect run_command("- --shelf 95 --loss 50 --brief", input: header + before_and_after)
+      == CommandResult { stdout: "95,0.0645,0.0263,0.159\n", stderr: warnings }
+  })
+}
+
+test "the warning in the README's example of --brief" with scenarios {
+  warning = "Warning: the other decay law fits clearly better, so the life may be far off: "
+    + "try --decay first-order.\n"
+  with_tool(() => {
+    expect run_command("tensile.csv --shelf 18 --loss 50 --decay ekenstam --confidence 90 --brief")
+      == CommandResult { stdout: "18,317,209,478\n", stderr: warning }
+  })
+}
+
+test "--help lists --brief" with scenarios {
+  with_tool(() => {
+    expect run_command("--help").stdout.contains("\n  --brief  ")
+  })
+}

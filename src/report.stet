@@ -1,4 +1,4 @@
-// Answers the conservator's question, in words and a table.
+// Answers the conservator's question, in words and a table, or in a row for a spreadsheet.
 import printf
 import unicode
 import ./arrhenius { Fit }
@@ -6,6 +6,11 @@ import ./figures { Figures, show }
 import ./prediction { Interval, Prediction, Question }
 import ./student { Confidence }
 import ./warnings { Warning }
+
+const life_figures = 3
+
+// The warnings are kept apart from the row, so that they aren't pasted with it.
+pub data Brief { row: Text, warnings: Text }
 
 pub fn answer(fit: Fit, question: Question) -> Text {
   // It's refused just when the prediction is.
@@ -26,6 +31,19 @@ pub fn answer(fit: Fit, question: Question) -> Text {
     + details(fit, predicted, question.confidence)
 }
 
+pub fn brief_answer(fit: Fit, question: Question) -> Brief {
+  predicted = prediction.predict(fit, question)
+  Brief {
+    row: life_row(predicted.years, question),
+    warnings: warning_lines(warnings.find(fit, predicted, question.shelf)),
+  }
+}
+
+fn life_row(years: Interval, question: Question) -> Text {
+  (estimate, low, high) = rounded(years, life_figures)
+  "{question.shelf.text()},{estimate},{low},{high}\n"
+}
+
 fn life_lines(years: Interval, question: Question) -> Text {
   // They open with the shelf and end that were asked for.
   spec opening = "Shelf life at {question.shelf.text()} °C, until "
@@ -42,7 +60,7 @@ fn life_lines(years: Interval, question: Question) -> Text {
 
   """
     Shelf life at {question.shelf.text()} °C, until {end}:
-      {with_interval(years, 3, " years", question.confidence)}
+      {with_interval(years, life_figures, " years", question.confidence)}
 
     """
 }
@@ -79,10 +97,19 @@ fn warning_line(warning: Warning) -> Text {
   "Warning: {printf.replace_control_chars(warning.message())}.\n"
 }
 
-// The ends are rounded outward, so that rounding never narrows an interval.
 fn with_interval(interval: Interval, count: Figures, unit: Str, confidence: Confidence) -> Text {
-  ends = "{show(interval.low, count, :down)} to {show(interval.high, count, :up)}"
-  "{show(interval.estimate, count)}{unit} ({confidence}% interval: {ends})"
+  (estimate, low, high) = rounded(interval, count)
+  "{estimate}{unit} ({confidence}% interval: {low} to {high})"
+}
+
+// The estimate, and then the ends. Those are rounded outward, so that rounding never narrows an
+// interval.
+fn rounded(interval: Interval, count: Figures) -> (Text, Text, Text) {
+  (
+    show(interval.estimate, count),
+    show(interval.low, count, :down),
+    show(interval.high, count, :up),
+  )
 }
 
 fn rate_table(fit: Fit) -> Text {
