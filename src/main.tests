@@ -1,5 +1,7 @@
 // These tests run the real main on a simulated machine.
+import random
 import server/scenarios { CommandResult, run_command }
+import ./helpers { varied_law, varied_question, varied_study }
 
 const tensile: [u8] = embed "../examples/tensile.csv"
 const polymerization: [u8] = embed "../examples/polymerization.csv"
@@ -726,5 +728,62 @@ test "the warning in the README's example of --brief" with scenarios {
 test "--help lists --brief" with scenarios {
   with_tool(() => {
     expect run_command("--help").stdout.contains("\n  --brief  ")
+  })
+}
+
+// What --brief should give, worked out by copying from the full report's text.
+fn copied_from(full: CommandResult) -> CommandResult {
+  if full.exit_code != 0 { return full }
+  lines = full.stdout.lines()
+  ["Shelf", "life", "at", shelf, ..] = lines[0].words().list() else panic("it names the shelf")
+  [years, "years", _, "interval:", low, "to", high] =
+    lines[1].words().list() else panic("the life has an interval")
+  warnings = lines.filter(line => line.starts_with("Warning: "))
+  CommandResult {
+    stdout: "{shelf},{years},{low},{high.trim_suffix(")")}\n",
+    stderr: warnings.map(line => "{line}\n").join(""),
+  }
+}
+
+// One chamber in five has its rows pasted twice.
+fn varied_file(edit rng: random.Rng) -> Text {
+  var file = copy header
+  for chamber in varied_study(edit rng) {
+    rows = chamber.samples.map(it => "{chamber.name},{chamber.celsius},{it.days},{it.value}\n")
+    file.add(rows.join("").repeat(if rng.below(5) == 0 { 2 } else { 1 }))
+  }
+
+  file
+}
+
+fn varied_options(edit rng: random.Rng) -> Text {
+  asked = varied_question(edit rng)
+  law = varied_law(edit rng).name.replace("_", "-")
+  start = if asked.start is some(value) { " --start {value}" } else { "" }
+  end = match asked.end {
+    :loss(loss) => "--loss {loss}"
+    :until(value) => "--until {value}"
+  }
+
+  "--shelf {asked.shelf} {end}{start} --decay {law} --confidence {asked.confidence}"
+}
+
+test "--brief gives the full report's numbers and warnings, or the same refusal" (seed: u64)
+    with scenarios {
+  var rng = random.new(seed)
+  input = varied_file(edit rng)
+  options = varied_options(edit rng)
+  with_tool(() => {
+    expect run_command("- {options} --brief", input: input)
+      == copied_from(run_command("- {options}", input: input))
+  })
+}
+
+test "an odd shelf is written in the row as it is in the report" with scenarios {
+  shelf = each("-0", "+20.50", "1e-7", "20.123456789012345", "1e21", "1e308", "-200")
+  with_tool(() => {
+    full = run_command("tensile.csv --shelf {shelf} --loss 50")
+    expect full.exit_code == 0
+    expect run_command("tensile.csv --shelf {shelf} --loss 50 --brief") == copied_from(full)
   })
 }

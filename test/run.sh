@@ -1,6 +1,6 @@
 #!/bin/sh
 # Runs the built program, $PROGRAM, on a million measurements, on those pasted twice, and on a great
-# many chambers, by either law.
+# many chambers, by either law, and with --brief.
 set -eu
 
 # Writes CHAMBERS chambers of SAMPLES samples each, from a paper whose activation energy is
@@ -37,6 +37,20 @@ timeout 60 "$PROGRAM" twice.csv --shelf 20 --loss 50 > out
 expect_text out '  500 years'
 named=$(sed -n 's/^Warning: every measurement of chamber \(.*\) is repeated.*/\1/p' out | tr '\n' ' ')
 test "$named" = 'c0 c1 c2 c4 c5 c6 c7 '
+
+# With --brief they get the same life and warnings, and the warnings come right under the row.
+sed -n '2s/^  \(.*\) years (95% interval: \(.*\) to \(.*\))$/20,\1,\2,\3/p; /^Warning: /p' out > expected
+timeout 60 "$PROGRAM" twice.csv --shelf 20 --loss 50 --brief > both 2>&1
+cmp both expected
+
+# Warnings that can't be written are a failure. With none to write, standard error isn't needed.
+if [ -c /dev/full ]; then
+  code=0
+  "$PROGRAM" twice.csv --shelf 20 --loss 50 --brief > out 2> /dev/full || code=$?
+  test "$code" = 2
+  "$PROGRAM" long.csv --shelf 20 --loss 50 --brief > out 2> /dev/full
+  expect_text out '20,500,'
+fi
 
 study 100000 3 | "$PROGRAM" - --shelf 20 --loss 50 > out
 expect_text out '  500 years'
