@@ -88,14 +88,28 @@ fn run(options: Options) {
       and io.write_stdout never failed
   }
 
-  chambers = measurements.read(io.reader_or_stdin(options.file.path()).read_all())
+  // A row is never passed off without its warnings: they've all been written, or the run fails.
+  claim if succeeds and options.brief {
+    any report.brief_answer returned brief {
+      brief.warnings.is_empty()
+        or any Stderr.write(text) returned outcome {
+          text == brief.warnings.bytes and outcome is :done
+        }
+    }
+  }
+
+  input = io.reader_or_stdin(options.file.path()).read_all()
+  chambers = measurements.read(input)
   fit = arrhenius.fit(chambers, options.law)
   if options.brief {
     brief = report.brief_answer(fit, options.question())
+    prove is_answer(brief.row.bytes, input, options)
     io.write_stdout(brief.row)
     if not brief.warnings.is_empty() { write_stderr(brief.warnings) }
   } else {
-    io.write_stdout(report.answer(fit, options.question()))
+    text = report.answer(fit, options.question())
+    prove is_answer(text.bytes, input, options)
+    io.write_stdout(text)
   }
 }
 

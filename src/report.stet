@@ -32,6 +32,14 @@ pub fn answer(fit: Fit, question: Question) -> Text {
 }
 
 pub fn brief_answer(fit: Fit, question: Question) -> Brief {
+  // It has the same refusals, life and warnings as `answer`.
+  spec asked_for = prediction.predict(fit, question)
+  claim succeeds == (asked_for succeeds)
+  claim if succeeds {
+    result.row == life_row(asked_for.years, question)
+      and result.warnings == warning_lines(warnings.find(fit, asked_for, question.shelf))
+  }
+
   predicted = prediction.predict(fit, question)
   Brief {
     row: life_row(predicted.years, question),
@@ -40,6 +48,11 @@ pub fn brief_answer(fit: Fit, question: Question) -> Brief {
 }
 
 fn life_row(years: Interval, question: Question) -> Text {
+  // Its numbers are written just as `life_lines` claims to write them.
+  claim result
+    == "{question.shelf.text()},{show(years.estimate, 3)},"
+      + "{show(years.low, 3, :down)},{show(years.high, 3, :up)}\n"
+
   (estimate, low, high) = rounded(years, life_figures)
   "{question.shelf.text()},{estimate},{low},{high}\n"
 }
@@ -51,6 +64,12 @@ fn life_lines(years: Interval, question: Question) -> Text {
     :loss(loss) => result.starts_with("{opening}{loss.text()}% is lost:\n")
     :until(value) => result.starts_with("{opening}the value falls to {value.text()}:\n")
   }
+
+  // They close with the life, and its interval rounded outward.
+  claim result.ends_with(
+    ":\n  {show(years.estimate, 3)} years ({question.confidence.text()}% interval: "
+      + "{show(years.low, 3, :down)} to {show(years.high, 3, :up)})\n"
+  )
 
   // The prover can't follow a float that's interpolated without `text`.
   end = match question.end {
@@ -99,7 +118,7 @@ fn warning_line(warning: Warning) -> Text {
 
 fn with_interval(interval: Interval, count: Figures, unit: Str, confidence: Confidence) -> Text {
   (estimate, low, high) = rounded(interval, count)
-  "{estimate}{unit} ({confidence}% interval: {low} to {high})"
+  "{estimate}{unit} ({confidence.text()}% interval: {low} to {high})"
 }
 
 // The estimate, and then the ends. Those are rounded outward, so that rounding never narrows an
