@@ -787,3 +787,27 @@ test "an odd shelf is written in the row as it is in the report" with scenarios 
     expect run_command("tensile.csv --shelf {shelf} --loss 50 --brief") == copied_from(full)
   })
 }
+
+// A simulated 200-year paper, in chambers that differ by 14%. B and C have aged far less.
+test "unevenly aged chambers don't look surer than their disagreement allows" with scenarios {
+  rows = "A,60,0,100.4\nA,60,90,90.8\nA,60,180,80.9\nA,60,270,71.9\nA,60,360,65.9\n"
+    + "B,70,0,98.8\nB,70,5,98.6\nB,70,10,95.2\nB,70,15,92.7\nB,70,20,91.6\n"
+    + "C,80,0,100.1\nC,80,2,98.8\nC,80,4,96.4\nC,80,6,92.3\nC,80,8,92.3\n"
+    + "D,90,0,99.9\nD,90,5,85.2\nD,90,10,71.0\nD,90,15,60.9\nD,90,20,51.7\n"
+  expected = """
+    Shelf life at 20 °C, until 50% is lost:
+      377 years (95% interval: 170 to 835)
+
+    Activation energy: 111.2 kJ/mol (95% interval: 99.26 to 123.1)
+    ln A: 33.41 for A per day (95% interval: 29.3 to 37.53)
+    Correlation of slope and intercept: -0.99917
+
+    Chamber  °C  Samples  Rate per day  Std. error
+    A        60        5       0.00119        2.8%
+    B        70        5       0.00426       13.9%
+    C        80        5        0.0115       12.8%
+    D        90        5        0.0331        1.8%
+
+    """
+  with_tool(() => { expect run_on(rows) == CommandResult { stdout: expected } })
+}
