@@ -124,7 +124,7 @@ fn expect_interval(found: Interval, estimate: F64, variance: F64, t: F64) {
   expect found.high.is_near(estimate + margin, 1e-5 * margin)
 }
 
-fn wider_t(chambers: [Chamber], line: Textbook, confidence: F64) -> F64 {
+fn largest_t(chambers: [Chamber], law: Law, line: Textbook, confidence: F64) -> F64 {
   var candidates = List<F64>()
   if sample_freedom(chambers) > 0 {
     candidates.push(student.critical_value(confidence, sample_freedom(chambers)))
@@ -135,6 +135,14 @@ fn wider_t(chambers: [Chamber], line: Textbook, confidence: F64) -> F64 {
     candidates.push(
       student.critical_value(confidence, freedom) * (line.misfit / F64(freedom)).sqrt()
     )
+  }
+
+  measured = log_rates(chambers, law)
+  have_all_aged = measured.all(reading => reading.variance.sqrt() <= 0.25)
+  if sample_freedom(chambers) > 0 and chambers.size >= 3 and have_all_aged {
+    plain = solve(measured.map(reading => Reading { ..reading, variance: 1 }))
+    slope_error = (plain.misfit / F64(freedom) * plain.var_b).sqrt()
+    candidates.push(slope_error / line.var_b.sqrt() * student.critical_value(confidence, freedom))
   }
 
   candidates.max() else panic("a study with nothing to spare is refused")
@@ -199,7 +207,7 @@ fn expect_as_modeled(chambers: [Chamber], law: Law, asked: Question) {
   if predicted.start is :estimated(found) { expect_same_ratios(found, start, 1e-7) }
 
   line = arrhenius_line(chambers, law)
-  t = wider_t(chambers, line, asked.confidence)
+  t = largest_t(chambers, law, line, asked.confidence)
   x = x_of(asked.shelf)
   per_year = (line.a + line.b * x).exp() * 365.25
   margin = t * line.variance_at(x).sqrt()
@@ -345,7 +353,7 @@ fn modeled_warnings(chambers: [Chamber], law: Law, asked: Question) -> List<Text
   }
 
   line = arrhenius_line(chambers, law)
-  if -line.b <= wider_t(chambers, line, asked.confidence) * line.var_b.sqrt() {
+  if -line.b <= largest_t(chambers, law, line, asked.confidence) * line.var_b.sqrt() {
     starts.push("the activation energy's")
   }
 

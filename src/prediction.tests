@@ -2,8 +2,8 @@ import math
 import random
 import ./decay { Law }
 import ./helpers {
-  chamber_of, exact_chamber, loss_question, noisy_chamber, share_left, true_rate, varied_question,
-  varied_study,
+  chamber_of, exact_chamber, loss_question, noisy_chamber, share_left, sped_up, true_rate,
+  varied_question, varied_study,
 }
 import ./measurements { Chamber }
 
@@ -160,26 +160,34 @@ test "so is a start whose interval no float can hold" {
 }
 
 // Simulated studies of a paper whose truth is known. `scatter` is that of a sample's logarithm, and
-// `chamber_scatter` is that of a chamber's log rate. Chambers run for `days`, or if that's none,
-// until they've lost 45%.
-table Study        | ovens: [F64]                   | samples: Int | days: F64? | scatter: F64 | chamber_scatter: F64 {
-  two_chambers     | [70.0, 90.0]                   | 6            | none       | 0.03         | 0.0
-  few_samples      | [70.0, 90.0]                   | 3            | none       | 0.03         | 0.0
-  uneven_two       | [70.0, 90.0]                   | 30           | none       | 0.03         | 0.05
-  three_chambers   | [70.0, 80.0, 90.0]             | 6            | none       | 0.03         | 0.0
-  uneven_three     | [70.0, 80.0, 90.0]             | 12           | none       | 0.01         | 0.1
-  uneven_five      | [50.0, 60.0, 70.0, 80.0, 90.0] | 6            | none       | 0.03         | 0.1
-  before_and_after | [60.0, 70.0, 80.0, 90.0]       | 2            | none       | 0.03         | 0.05
-  same_duration    | [60.0, 70.0, 80.0, 90.0]       | 8            | 40.0       | 0.02         | 0.05
-  one_barely_aged  | [50.0, 70.0, 80.0, 90.0]       | 6            | 30.0       | 0.03         | 0.0
-  unequal_errors   | [60.0, 70.0, 80.0, 90.0]       | 8            | 90.0       | 0.01         | 0.05
-  precise_three    | [50.0, 80.0, 90.0]             | 8            | 90.0       | 0.005        | 0.05
+// `chamber_scatter` is that of a chamber's log rate. Each chamber runs for its `days`, or if there
+// are none, until it has lost 45%.
+table Study        | ovens: [F64]                   | samples: Int | days: [F64]              | scatter: F64 | chamber_scatter: F64 {
+  two_chambers     | [70.0, 90.0]                   | 6            | []                       | 0.03         | 0.0
+  few_samples      | [70.0, 90.0]                   | 3            | []                       | 0.03         | 0.0
+  uneven_two       | [70.0, 90.0]                   | 30           | []                       | 0.03         | 0.05
+  three_chambers   | [70.0, 80.0, 90.0]             | 6            | []                       | 0.03         | 0.0
+  uneven_three     | [70.0, 80.0, 90.0]             | 12           | []                       | 0.01         | 0.1
+  uneven_five      | [50.0, 60.0, 70.0, 80.0, 90.0] | 6            | []                       | 0.03         | 0.1
+  before_and_after | [60.0, 70.0, 80.0, 90.0]       | 2            | []                       | 0.03         | 0.05
+  same_duration    | [60.0, 70.0, 80.0, 90.0]       | 8            | [40.0; 4]                | 0.02         | 0.05
+  one_barely_aged  | [50.0, 70.0, 80.0, 90.0]       | 6            | [30.0; 4]                | 0.03         | 0.0
+  unequal_errors   | [60.0, 70.0, 80.0, 90.0]       | 8            | [90.0; 4]                | 0.01         | 0.05
+  precise_three    | [50.0, 80.0, 90.0]             | 8            | [90.0; 3]                | 0.005        | 0.05
+  brief_middle_10  | [60.0, 70.0, 80.0, 90.0]       | 5            | [360.0, 20.0, 8.0, 20.0] | 0.01         | 0.1
+  brief_middle_14  | [60.0, 70.0, 80.0, 90.0]       | 5            | [360.0, 20.0, 8.0, 20.0] | 0.01         | 0.14
+  brief_middle_20  | [60.0, 70.0, 80.0, 90.0]       | 5            | [360.0, 20.0, 8.0, 20.0] | 0.01         | 0.2
 }
 
-fn simulated_chamber(study: Study, law: Law, celsius: F64, edit rng: random.Rng) -> Chamber {
+fn simulated_chambers(study: Study, law: Law, edit rng: random.Rng) -> List<Chamber> {
+  List.filled_by(study.ovens.size, oven => simulated_chamber(study, law, oven, edit rng))
+}
+
+fn simulated_chamber(study: Study, law: Law, oven: Size, edit rng: random.Rng) -> Chamber {
+  celsius = study.ovens[oven]
   rate = true_rate(100, celsius) * (study.chamber_scatter * rng.normal()).exp()
   decayed = if law == :ekenstam { F64(0.6).expm1() } else { 0.6 }
-  last_day = study.days else (decayed / true_rate(100, celsius))
+  last_day = study.days.get(oven) else (decayed / true_rate(100, celsius))
   readings = List.filled_by(study.samples, index => {
     days = last_day * F64(index) / F64(study.samples - 1)
     (days, 100.0 * share_left(law, rate * days) * (study.scatter * rng.normal()).exp())
@@ -219,7 +227,7 @@ test "a 95% interval holds the true life in 95% of studies or more, but not in a
 
   var rng = random.new(1), predicted = 0, held = 0
   for _ in 0..2000 {
-    chambers = study.ovens.map(oven => simulated_chamber(study, law, oven, edit rng))
+    chambers = simulated_chambers(study, law, edit rng)
     fit = arrhenius.fit(chambers, law) catch :no_decay(_) { continue }
     years = predict(fit, Question { shelf: 20, start, end, confidence: 95 }).years
     predicted += 1
@@ -231,6 +239,28 @@ test "a 95% interval holds the true life in 95% of studies or more, but not in a
 
   // An estimated start adds its whole margin to the rate's, and then every interval may hold.
   if law == :first_order and end is :loss(_) { expect held < predicted }
+}
+
+// Each chamber's run is brief or long, for an error of about 15% or 2.5%. A study with a chamber
+// that has barely aged is warned, and may miss more often. The allowance for chance is as above.
+test "however unevenly its chambers have aged, an unwarned 95% interval holds as often as it says" {
+  set_time_limit(120s)
+  runs = [60.0, 70.0, 80.0, 90.0].map(oven => (oven, each(0.25, 1.5) / true_rate(100, oven)))
+  chamber_scatter = each(0.1, 0.14, 0.2)
+
+  var rng = random.new(4), lives = List<Interval>()
+  while lives.size < 2000 {
+    chambers = runs.map(((oven, days)) => {
+      factor = (chamber_scatter * rng.normal()).exp()
+      sped_up(noisy_chamber(oven, 5, days, edit rng), factor)
+    })
+
+    fit = arrhenius.fit(chambers)
+    if fit.rates.any(rate => rate.relative_error > 0.25) { continue }
+    lives.push(predict(fit, loss_question(20)).years)
+  }
+
+  expect share_holding(lives, true_life(:first_order, 20, 0.5)) >= 0.935
 }
 
 const shelves = [-18.0, 20.0, 75.0, 110.0]
@@ -249,7 +279,7 @@ fn coverage_of(study: Study, law: Law, confidence: Confidence) -> Coverage {
   questions = shelves.map(shelf => Question { shelf, start: 100.0, end: :loss(10), confidence })
   var rng = random.new(2), answers = List<List<Prediction>>()
   for _ in 0..2000 {
-    chambers = study.ovens.map(oven => simulated_chamber(study, law, oven, edit rng))
+    chambers = simulated_chambers(study, law, edit rng)
     fit = arrhenius.fit(chambers, law) catch :no_decay(_) { continue }
     answers.push(questions.map(asked => predict(fit, asked)) catch :unclear_decay { continue })
   }
@@ -304,7 +334,7 @@ test "an estimated start, and a short life from it, hold as often as they say" {
 
   var rng = random.new(3), answers = List<Prediction>()
   while answers.size < 2000 {
-    chambers = study.ovens.map(oven => simulated_chamber(study, law, oven, edit rng))
+    chambers = simulated_chambers(study, law, edit rng)
     answers.push(predict(arrhenius.fit(chambers, law), asked) catch Refusal(_) { continue })
   }
 
