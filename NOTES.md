@@ -46,6 +46,10 @@
     and exit code.
 17. `--brief` hides no warning. I get the report's warnings, in its words and order, on standard error
     right after the row. Standard output has the row and nothing else.
+18. The intervals of the life, the energy and ln A are never narrower than any of README.md's three
+    factors that applies calls for. The third, from a line with equal weights, applies just where my
+    measurements show their scatter, there are three or more chambers, and none has an unrounded standard
+    error over 25%. It changes no other number.
 
 ## Other rules that a user would notice
 - A chamber that shows no decay refuses the whole file, and is named. It's never dropped silently.

@@ -10,7 +10,8 @@ pub const gas_constant = 0.008314462618  // in kJ/(mol K)
 // Only `fit` makes one, so whatever takes a Fit has had the refusals applied.
 pub type Fit {
   pub readonly law: Law,
-  pub readonly line: Line,  // ln(rate per day) against 1 / kelvin
+  pub readonly line: Line,             // ln(rate per day) against 1 / kelvin
+  pub readonly unweighted_line: Line,  // the same, with the chambers weighed equally
   pub readonly rates: List<Rate>,
   pub readonly sample_freedom: Int,   // degrees of freedom for the scatter within the chambers
   pub readonly chamber_freedom: Int,  // and for the chambers' scatter around the line
@@ -66,6 +67,7 @@ pub fn fit(chambers: [Chamber], law: Law = :first_order) -> Fit {
   Fit {
     law,
     line,
+    unweighted_line: unweighted_line_through(points),
     rates: measured.rates,
     sample_freedom: measured.freedom,
     chamber_freedom,
@@ -115,6 +117,12 @@ fn chamber_variance(points: [Point]) -> F64 {
   // This much would explain the misfit even if the samples had no scatter.
   most = line_through(points.map(point => Point { ..point, weight: 1 })).misfit / expected_misfit
   search.least_sufficient(0, most, tried => line_through(points, tried).misfit <= expected_misfit)
+}
+
+// Any equal weight gives the same line. No chamber has more than this one in the final line, so
+// floats can hold this line whenever they can hold that.
+fn unweighted_line_through(points: [Point]) -> Line {
+  line_through(points.map(point => Point { ..point, weight: 1.0 / least_chamber_variance }))
 }
 
 fn line_through(points: [Point], added_variance: F64 = 0.0) -> Line {

@@ -24,9 +24,9 @@ fn refused(reason: Str) -> CommandResult {
 test "the example in the README" with scenarios {
   expected = """
     Shelf life at 20 °C, until 50% is lost:
-      216 years (95% interval: 144 to 322)
+      216 years (95% interval: 144 to 323)
 
-    Activation energy: 103.8 kJ/mol (95% interval: 97.63 to 109.9)
+    Activation energy: 103.8 kJ/mol (95% interval: 97.62 to 109.9)
     ln A: 30.93 for A per day (95% interval: 28.8 to 33.05)
     Correlation of slope and intercept: -0.99948
 
@@ -40,7 +40,7 @@ test "the example in the README" with scenarios {
   with_tool(() => {
     expect run_command("tensile.csv --shelf 20 --loss 50") == CommandResult { stdout: expected }
     expect run_command("tensile.csv --shelf 20 --loss 50 --confidence 99").stdout
-      .contains("216 years (99% interval: 85.7 to 543)")
+      .contains("216 years (99% interval: 85.5 to 544)")
     expect run_command("tensile.csv --shelf -18 --loss 10").stdout
       .starts_with("Shelf life at -18 °C, until 10% is lost:\n")
   })
@@ -506,7 +506,7 @@ test "a start that isn't given is estimated from day 0" with scenarios {
       228 years (95% interval: 150 to 344)
 
     Starting value: 62.32 (95% interval: 61.76 to 62.89)
-    Activation energy: 103.8 kJ/mol (95% interval: 97.63 to 109.9)
+    Activation energy: 103.8 kJ/mol (95% interval: 97.62 to 109.9)
     ln A: 30.93 for A per day (95% interval: 28.8 to 33.05)
     Correlation of slope and intercept: -0.99948
 
@@ -660,9 +660,9 @@ test "and so does a first-order paper that's fitted by Ekenstam's law" with scen
 
 test "--brief prints the life as a row, in place of the report" with scenarios {
   (options, row) = each(
-    ("--shelf 20 --loss 50", "20,216,144,322\n"),
+    ("--shelf 20 --loss 50", "20,216,144,323\n"),
     ("--shelf 85 --loss 5", "85,0.00704,0.00642,0.00773\n"),
-    ("--shelf -90 --loss 50 --confidence 99", "-90,2.74e13,338000000000,2.22e15\n"),
+    ("--shelf -90 --loss 50 --confidence 99", "-90,2.74e13,336000000000,2.23e15\n"),
     ("--shelf 2e1 --until 30", "20,228,150,344\n"),
   )
   with_tool(() => {
@@ -810,4 +810,31 @@ test "unevenly aged chambers don't look surer than their disagreement allows" wi
 
     """
   with_tool(() => { expect run_on(rows) == CommandResult { stdout: expected } })
+}
+
+// The same paper and chambers, in another draw. First-order decay ignores the start for a loss.
+test "unevenly aged chambers that line up by luck can still miss" with scenarios {
+  rows = "A,60,0,99.1\nA,60,90,90.9\nA,60,180,83.0\nA,60,270,75.7\nA,60,360,69.6\n"
+    + "B,70,0,99.8\nB,70,5,96.6\nB,70,10,94.5\nB,70,15,93.6\nB,70,20,93.3\n"
+    + "C,80,0,100.4\nC,80,2,97.8\nC,80,4,97.9\nC,80,6,93.8\nC,80,8,92.9\n"
+    + "D,90,0,102.4\nD,90,5,88.6\nD,90,10,75.7\nD,90,15,66.8\nD,90,20,57.8\n"
+  expected = """
+    Shelf life at 20 °C, until 50% is lost:
+      494 years (99% interval: 286 to 851)
+
+    Activation energy: 112.7 kJ/mol (99% interval: 104.5 to 120.9)
+    ln A: 33.77 for A per day (99% interval: 30.97 to 36.57)
+    Correlation of slope and intercept: -0.99916
+
+    Chamber  °C  Samples  Rate per day  Std. error
+    A        60        5      0.000989        3.1%
+    B        70        5       0.00332       16.7%
+    C        80        5       0.00985       14.1%
+    D        90        5        0.0285        1.9%
+
+    """
+  with_tool(() => {
+    expect run_command("- --shelf 20 --loss 50 --start 1200 --confidence 99", input: header + rows)
+      == CommandResult { stdout: expected }
+  })
 }

@@ -11,25 +11,32 @@ spec fn is_within_bounds(fit: Fit, confidence: Confidence) -> Bool {
     and 0.0 <= fit.line.slope_variance <= 1e20
     and 0.0 <= factor_by_samples(fit, confidence) <= 1e20
     and 0.0 <= factor_by_chambers(fit, confidence) <= 1e20
+    and 0.0 <= factor_by_equal_weights(fit, confidence) <= 1e20
 }
 
-// The interval is as wide as the samples' scatter calls for, and as the chambers' does.
-pub proof fn neither_doubt_is_hidden(fit: Fit, shelf: Celsius, confidence: Confidence) {
+// The interval is as wide as each of the three factors calls for.
+pub proof fn no_doubt_is_hidden(fit: Fit, shelf: Celsius, confidence: Confidence) {
   require is_within_bounds(fit, confidence), -273.0 <= shelf <= 1e6
 
   spec x = 1.0 / (shelf + 273.15)
   spec error = fit.line.variance_at(x).sqrt()
   claim log_life_margin(fit, shelf, confidence) >= factor_by_samples(fit, confidence) * error
   claim log_life_margin(fit, shelf, confidence) >= factor_by_chambers(fit, confidence) * error
+  claim log_life_margin(fit, shelf, confidence) >= factor_by_equal_weights(fit, confidence) * error
 
   factors_in_order(
     factor_by_samples(fit, confidence),
-    wider_factor(fit, confidence),
+    largest_factor(fit, confidence),
     fit.line.variance_at(x),
   )
   factors_in_order(
     factor_by_chambers(fit, confidence),
-    wider_factor(fit, confidence),
+    largest_factor(fit, confidence),
+    fit.line.variance_at(x),
+  )
+  factors_in_order(
+    factor_by_equal_weights(fit, confidence),
+    largest_factor(fit, confidence),
     fit.line.variance_at(x),
   )
 }
@@ -55,7 +62,7 @@ pub proof fn farther_shelf_is_never_surer(
   if far <= near { reciprocals_in_order(far, near) } else { reciprocals_in_order(near, far) }
   variances_in_order(fit.line, near_x, far_x)
   margins_in_order(
-    wider_factor(fit, confidence),
+    largest_factor(fit, confidence),
     fit.line.variance_at(near_x),
     fit.line.variance_at(far_x),
   )

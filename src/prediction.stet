@@ -74,8 +74,21 @@ spec fn factor_by_chambers(fit: Fit, confidence: Confidence) -> F64 {
     * (fit.line.misfit / F64(fit.chamber_freedom)).sqrt()
 }
 
-spec fn wider_factor(fit: Fit, confidence: Confidence) -> F64 {
-  max(factor_by_samples(fit, confidence), factor_by_chambers(fit, confidence))
+// And those that it calls for with equal weights: t times that slope's ordinary standard error,
+// over the final line's.
+spec fn factor_by_equal_weights(fit: Fit, confidence: Confidence) -> F64 {
+  if fit.sample_freedom < 1 or fit.chamber_freedom < 1 { return 0.0 }
+  if any rate in fit.rates { rate.relative_error > 0.25 } { return 0.0 }
+  student.critical_value(confidence, fit.chamber_freedom)
+    * (fit.unweighted_line.misfit / F64(fit.chamber_freedom)).sqrt()
+    * (fit.unweighted_line.slope_variance / fit.line.slope_variance).sqrt()
+}
+
+spec fn largest_factor(fit: Fit, confidence: Confidence) -> F64 {
+  max(
+    max(factor_by_samples(fit, confidence), factor_by_chambers(fit, confidence)),
+    factor_by_equal_weights(fit, confidence),
+  )
 }
 
 // The logarithm of the years from `start` to the question's end, at the line's rate for the shelf.
@@ -96,7 +109,7 @@ spec fn log_life(fit: Fit, question: Question, start: F64) -> F64 {
 
 // How far the life's interval reaches to each side of that logarithm.
 spec fn log_life_margin(fit: Fit, shelf: Celsius, confidence: Confidence) -> F64 {
-  wider_factor(fit, confidence) * fit.line.variance_at(1.0 / (shelf + 273.15)).sqrt()
+  largest_factor(fit, confidence) * fit.line.variance_at(1.0 / (shelf + 273.15)).sqrt()
 }
 
 spec fn reaches(interval: Interval, estimate: F64, margin: F64) -> Bool {
@@ -159,7 +172,7 @@ pub fn predict(fit: Fit, question: Question) -> Prediction {
   claim if succeeds and question.end is :until(value) { value < result.start.interval().low }
 
   // The life is the one for this shelf, start and end. Its interval comes from the line's variance
-  // at the shelf, by the wider of the two factors, and from whichever ends of the start's widen it.
+  // at the shelf, by the largest factor, and from whichever ends of the start's widen it.
   claim if succeeds {
     from_low = log_life(fit, question, result.start.interval().low)
     center = log_life(fit, question, result.start.interval().estimate)
@@ -172,7 +185,7 @@ pub fn predict(fit: Fit, question: Question) -> Prediction {
 
   // The energy comes from the slope and ln A from the intercept, by the same factor.
   claim if succeeds {
-    factor = wider_factor(fit, question.confidence)
+    factor = largest_factor(fit, question.confidence)
     energy_error = 0.008314462618 * fit.line.slope_variance.sqrt()
     reaches(result.energy, -fit.line.slope * 0.008314462618, factor * energy_error)
       and reaches(result.log_factor, fit.line.height_at(0), factor * fit.line.variance_at(0).sqrt())
@@ -237,15 +250,20 @@ fn Interval.exp(self) -> Interval {
 
 // How many of the line's standard errors go on each side of an estimate. The samples' scatter gives
 // one answer, `by_samples`, and the chambers' scatter around the line gives another (Hartung and
-// Knapp's). Taking the larger means that neither many samples nor a few chambers that line up by
-// luck can hide the other kind of doubt.
+// Knapp's). A few well-aged chambers can carry the line, and hide how far the others are from it,
+// so a line with equal weights gives a third. Taking the largest means that no kind of doubt is
+// hidden.
 fn coverage_factor(fit: Fit, confidence: Confidence, by_samples: F64) -> F64 {
-  by_chambers = if fit.chamber_freedom == 0 {
-    0.0
-  } else {
-    scatter = (fit.line.misfit / F64(fit.chamber_freedom)).sqrt()
-    student.critical_value(confidence, fit.chamber_freedom) * scatter
+  var by_chambers = 0.0, by_equal_weights = 0.0
+  if fit.chamber_freedom > 0 {
+    t = student.critical_value(confidence, fit.chamber_freedom)
+    by_chambers = t * (fit.line.misfit / F64(fit.chamber_freedom)).sqrt()
+    if fit.sample_freedom > 0 and not fit.rates.any(rate => rate.has_barely_aged()) {
+      unweighted = fit.unweighted_line
+      scatter = (unweighted.misfit / F64(fit.chamber_freedom)).sqrt()
+      by_equal_weights = t * scatter * (unweighted.slope_variance / fit.line.slope_variance).sqrt()
+    }
   }
 
-  max(by_samples, by_chambers)
+  max(max(by_samples, by_chambers), by_equal_weights)
 }
