@@ -838,3 +838,34 @@ test "unevenly aged chambers that line up by luck can still miss" with scenarios
       == CommandResult { stdout: expected }
   })
 }
+
+const two_times_warning = "Warning: with two times in each chamber, "
+  + "the decay law can't be checked, so the life may be far off.\n"
+
+// A 100-year paper that follows Ekenstam's law.
+test "replicates at only two times get a warning that the law can't be checked" with scenarios {
+  rows = "A,60,0,1198\nA,60,0,1202\nA,60,120,824\nA,60,120,828\n"
+    + "B,70,0,1198\nB,70,0,1202\nB,70,120,520\nB,70,120,524\n"
+    + "C,80,0,1198\nC,80,0,1202\nC,80,120,265\nC,80,120,269\n"
+    + "D,90,0,1198\nD,90,0,1202\nD,90,120,119\nD,90,120,123\n"
+  expected = """
+    Shelf life at 20 °C, until 50% is lost:
+      11.3 years (95% interval: 2.79 to 45.5)
+    {two_times_warning}
+    Activation energy: 60.8 kJ/mol (95% interval: 39.53 to 82.06)
+    ln A: 16.26 for A per day (95% interval: 8.903 to 23.61)
+    Correlation of slope and intercept: -0.99949
+
+    Chamber  °C  Samples  Rate per day  Std. error
+    A        60        4       0.00311        2.5%
+    B        70        4       0.00694        1.1%
+    C        80        4        0.0125        0.6%
+    D        90        4        0.0191        0.4%
+
+    """
+  with_tool(() => {
+    expect run_on(rows) == CommandResult { stdout: expected }
+    expect run_command("- --shelf 20 --loss 50 --brief", input: header + rows)
+      == CommandResult { stdout: "20,11.3,2.79,45.5\n", stderr: two_times_warning }
+  })
+}
