@@ -52,9 +52,9 @@ fn x_of(celsius: F64) -> F64 { 1.0 / (celsius + 273.15) - origin }
 
 fn Textbook.variance_at(self, x: F64) -> F64 { @var_a + 2.0 * x * @cov + x * x * @var_b }
 
-fn count_different(samples: [Sample]) -> Int {
-  var different = List<Sample>()
-  for sample in samples { different.push_unique(sample) }
+fn count_different<T: Equal + Copy>(items: [T]) -> Int {
+  var different = List<T>()
+  for item in items { different.push_unique(item) }
   different.size
 }
 
@@ -333,6 +333,8 @@ fn modeled_warnings(chambers: [Chamber], law: Law, asked: Question) -> List<Text
     }
   }
 
+  time_counts = chambers.map(chamber => count_different(chamber.samples.map(sample => sample.days)))
+  if freedom > 0 and time_counts.all(count => count < 3) { starts.push("with two times") }
   if freedom == 0 { starts.push("with two measurements") }
   if chambers.size == 2 { starts.push("two chambers") }
 
@@ -425,5 +427,37 @@ test "a report has the model's warnings and intervals, whichever rows are copied
     text = expect_modeled_warnings(chambers, law, asked) catch Refusal(_) { continue }
     expect_as_modeled(chambers, law, asked)
     if text.contains("is repeated") { repeated += 1 }
+  }
+}
+
+// Keeps the first two samples, and adds up to three that are measured at the same times. Day 0 may
+// be written as -0.
+fn at_two_times(chamber: Chamber, edit rng: random.Rng) -> Chamber {
+  var samples = copy chamber.samples[..2]
+  for _ in 0..rng.below(4) {
+    sample = chamber.samples[rng.below(2)]
+    days = if sample.days == 0.0 and rng.below(2) == 0 { -0.0 } else { F64(sample.days) }
+    samples.push(Sample { days, value: sample.value * (0.01 * rng.normal()).exp() })
+  }
+
+  rng.shuffle(edit samples)
+  Chamber { ..chamber, samples }
+}
+
+test "a report has the model's warnings and intervals, whichever chambers have only two times" (
+  seed: u64,
+  law: Law,
+) {
+  var rng = random.new(seed), answered = 0
+  while answered < 5 {
+    var chambers = varied_study(edit rng)
+    for edit chamber in chambers {
+      if rng.below(4) > 0 { chamber = at_two_times(chamber, edit rng) }
+    }
+
+    asked = varied_question(edit rng)
+    _ = expect_modeled_warnings(chambers, law, asked) catch Refusal(_) { continue }
+    expect_as_modeled(chambers, law, asked)
+    answered += 1
   }
 }
