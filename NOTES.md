@@ -50,6 +50,9 @@
     factors that applies calls for. The third, from a line with equal weights, applies just where my
     measurements show their scatter, there are three or more chambers, and none has an unrounded standard
     error over 25%. It changes no other number.
+19. Where my measurements show their scatter, I'm warned that the decay law can't be checked just when no
+    chamber has three different times. That follows any warning that the other law fits better, and
+    precedes the rest.
 
 ## Other rules that a user would notice
 - A chamber that shows no decay refuses the whole file, and is named. It's never dropped silently.

@@ -15,6 +15,7 @@ pub data Rate {
   celsius: Celsius,
   sample_count: Size,
   is_all_repeated: Bool,  // every one of the samples has an equal
+  has_third_time: Bool,   // they're from three or more different times
   per_day: F64,
   relative_error: F64,  // the standard error over the rate, which is also that of its logarithm
 }
@@ -34,14 +35,15 @@ pub data Scores { chosen: F64, other: F64 }
 // nothing shows the samples' scatter, and then each `relative_error` is only that of rounding.
 pub data Decay { rates: List<Rate>, freedom: Int, log_start: LogStart?, scores: Scores }
 
-// True if there's one rate for each chamber, in order, with its name, temperature, sample count and
-// whether its samples are all repeated.
+// True if there's one rate for each chamber, in order, with its name, its temperature and the
+// truth about its samples.
 pub spec fn are_rates_of(rates: [Rate], chambers: [Chamber]) -> Bool {
   rates.size == chambers.size and every index, rate in rates {
     rate.chamber == chambers[index].name
       and rate.celsius == chambers[index].celsius
       and rate.sample_count == chambers[index].samples.size
       and rate.is_all_repeated == has_each_sample_twice(chambers[index])
+      and rate.has_third_time == can_show_law(chambers[index])
   }
 }
 
@@ -56,6 +58,17 @@ pub spec fn can_show_scatter(chamber: Chamber) -> Bool {
   any first in chamber.samples {
     any second in chamber.samples {
       any third in chamber.samples { first != second and first != third and second != third }
+    }
+  }
+}
+
+// Both laws fit any two times. It takes a third to tell them apart.
+pub spec fn can_show_law(chamber: Chamber) -> Bool {
+  any first in chamber.samples {
+    any second in chamber.samples {
+      any third in chamber.samples {
+        first.days != second.days and first.days != third.days and second.days != third.days
+      }
     }
   }
 }
@@ -112,6 +125,7 @@ pub fn measure(chambers: [Chamber], law: Law = :first_order) -> Decay {
       celsius: chamber.celsius,
       sample_count: chamber.samples.size,
       is_all_repeated: is_all_repeated(chamber),
+      has_third_time: has_third_time(chamber),
       per_day: trend.per_day(),
       relative_error: scatter * trend.rate_error / trend.rate,
     })
@@ -155,6 +169,14 @@ fn has_third_reading(chamber: Chamber) -> Bool {
   first = chamber.samples.first() else return false
   second = chamber.samples.first_where(sample => sample != first) else return false
   chamber.samples.any(sample => sample != first and sample != second)
+}
+
+fn has_third_time(chamber: Chamber) -> Bool {
+  claim result == can_show_law(chamber)
+
+  first = chamber.samples.first() else return false
+  second = chamber.samples.first_where(sample => sample.days != first.days) else return false
+  chamber.samples.any(sample => sample.days != first.days and sample.days != second.days)
 }
 
 fn is_all_repeated(chamber: Chamber) -> Bool {

@@ -8,6 +8,7 @@ import ./regression { Line }
 pub type Warning =
   | scatter_unseen
   | better_law(Law)
+  | two_times
   | two_chambers
   | barely_aged(chamber: Text)
   | faster_than_line(chamber: Text)
@@ -21,6 +22,8 @@ pub fn Warning.message(self) -> Text {
       + "so the intervals are approximate"
     :better_law(law) => "the other decay law fits clearly better, so the life may be far off: "
       + "try --decay {law.name.replace("_", "-")}"
+    :two_times =>
+      "with two times in each chamber, the decay law can't be checked, so the life may be far off"
     :two_chambers =>
       "two chambers always fit a line, so the intervals assume that chambers differ by only 5%"
     :barely_aged(chamber) =>
@@ -66,6 +69,15 @@ pub fn find(fit: Fit, predicted: Prediction, shelf: Celsius) -> List<Warning> {
 
   claim if is_outscored(fit, predicted.sample_t) { result.size > 0 and result[0] is :better_law(_) }
 
+  // If they show their scatter, but no chamber has a third time, that's said next. Otherwise it
+  // isn't.
+  spec next = if is_outscored(fit, predicted.sample_t) { 1 } else { 0 }
+  claim if fit.sample_freedom > 0 and every rate in fit.rates { not rate.has_third_time } {
+    result.size > next and result[next] == :two_times
+  } else {
+    not result.has(:two_times)
+  }
+
   // Each of the others is given just when NOTES.md says. The limit is written out, so that a slip
   // in the constant would show.
   claim result.has(:two_chambers) == (fit.rates.size == 2)
@@ -92,8 +104,12 @@ pub fn find(fit: Fit, predicted: Prediction, shelf: Celsius) -> List<Warning> {
   var warnings = List<Warning>()
   if fit.sample_freedom == 0 {
     warnings.push(:scatter_unseen)
-  } else if other_law_fits_better(fit, predicted.sample_t) {
-    warnings.push(:better_law(fit.law.other()))
+  } else {
+    if other_law_fits_better(fit, predicted.sample_t) {
+      warnings.push(:better_law(fit.law.other()))
+    }
+
+    if not fit.rates.any(rate => rate.has_third_time) { warnings.push(:two_times) }
   }
 
   if fit.chamber_freedom == 0 { warnings.push(:two_chambers) }

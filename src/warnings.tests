@@ -94,6 +94,24 @@ test "no chamber is said to contradict the line if nothing shows the scatter" {
   expect warnings_for(aged + [room]) == [:scatter_unseen, :barely_aged("room")]
 }
 
+// Replicates this far apart pull Ekenstam's weighted line away from their geometric means. They
+// also put each error over 25%.
+test "two times are named after a law that fits better, and before the rest" {
+  chambers = [70.0, 90.0].map(oven => {
+    days = 1.0 / true_rate(100, oven)
+    chamber_of("at {oven}", oven, [(0, 100), (0, 101), (days, 2), (days, 5)])
+  })
+
+  fit = arrhenius.fit(chambers, :ekenstam)
+  expect find(fit, prediction.predict(fit, loss_question(20, confidence: 50)), 20) == [
+    :better_law(:first_order),
+    :two_times,
+    :two_chambers,
+    :barely_aged("at 70"),
+    :barely_aged("at 90"),
+  ]
+}
+
 // Three to five chambers with errors from 1% to 30%, one of which is up to 400 times off the line.
 fn study_with_a_stray(edit rng: random.Rng) -> List<Chamber> {
   var ovens: List<F64> = [23, 40, 50, 60, 70, 80, 90]
