@@ -869,3 +869,34 @@ test "replicates at only two times get a warning that the law can't be checked" 
       == CommandResult { stdout: "20,11.3,2.79,45.5\n", stderr: two_times_warning }
   })
 }
+
+const hot_chamber_warning =
+  "Warning: a chamber is hotter than 150 °C: check that the file's temperatures are in °C.\n"
+
+test "chambers in °F get one warning" with scenarios {
+  input = tensile
+    .replace("A,60", "A,140")
+    .replace("B,70", "B,158")
+    .replace("C,80", "C,176")
+    .replace("D,90", "D,194")
+  expected = """
+    Shelf life at 20 °C, until 50% is lost:
+      75600 years (95% interval: 40000 to 143000)
+    {hot_chamber_warning}
+    Activation energy: 91.95 kJ/mol (95% interval: 87.32 to 96.59)
+    ln A: 20.23 for A per day (95% interval: 18.95 to 21.5)
+    Correlation of slope and intercept: -0.99895
+
+    Chamber   °C  Samples  Rate per day  Std. error
+    A        140        5       0.00143        1.8%
+    B        158        5       0.00442        1.8%
+    C        176        5        0.0125        1.9%
+    D        194        5        0.0314        1.9%
+
+    """
+  with_tool(() => {
+    expect run_command("- --shelf 20 --loss 50", input: input) == CommandResult { stdout: expected }
+    expect run_command("- --shelf 20 --loss 50 --brief", input: input)
+      == CommandResult { stdout: "20,75600,40000,143000\n", stderr: hot_chamber_warning }
+  })
+}
