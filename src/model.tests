@@ -360,6 +360,7 @@ fn modeled_warnings(chambers: [Chamber], law: Law, asked: Question) -> List<Text
   }
 
   if chambers.all(chamber => asked.shelf > chamber.celsius) { starts.push("the shelf is hotter") }
+  if chambers.any(chamber => chamber.celsius > 150.0) { starts.push("a chamber is hotter") }
   starts
 }
 
@@ -454,6 +455,23 @@ test "a report has the model's warnings and intervals, whichever chambers have o
     for edit chamber in chambers {
       if rng.below(4) > 0 { chamber = at_two_times(chamber, edit rng) }
     }
+
+    asked = varied_question(edit rng)
+    _ = expect_modeled_warnings(chambers, law, asked) catch Refusal(_) { continue }
+    expect_as_modeled(chambers, law, asked)
+    answered += 1
+  }
+}
+
+test "a report has the model's warnings and intervals, if its temperatures are in °F or kelvin" (
+  seed: u64,
+  law: Law,
+) {
+  var rng = random.new(seed), answered = 0
+  while answered < 5 {
+    (degree, freezing) = [(1.8, 32.0), (1.0, 273.15)][rng.below(2)]
+    var chambers = varied_study(edit rng)
+    for edit chamber in chambers { chamber.celsius = chamber.celsius * degree + freezing }
 
     asked = varied_question(edit rng)
     _ = expect_modeled_warnings(chambers, law, asked) catch Refusal(_) { continue }

@@ -15,6 +15,7 @@ pub type Warning =
   | all_repeated(chamber: Text)
   | energy_may_be_zero
   | hot_shelf
+  | hot_chamber
 
 pub fn Warning.message(self) -> Text {
   match self {
@@ -35,6 +36,7 @@ pub fn Warning.message(self) -> Text {
     :energy_may_be_zero =>
       "the activation energy's interval reaches zero, so heat may have no effect"
     :hot_shelf => "the shelf is hotter than every chamber: check that --shelf is in °C"
+    :hot_chamber => "a chamber is hotter than 150 °C: check that the file's temperatures are in °C"
   }
 }
 
@@ -100,6 +102,7 @@ pub fn find(fit: Fit, predicted: Prediction, shelf: Celsius) -> List<Warning> {
 
   claim result.has(:energy_may_be_zero) == not (predicted.energy.low > 0.0)
   claim result.has(:hot_shelf) == every rate in fit.rates { shelf > rate.celsius }
+  claim result.has(:hot_chamber) == any rate in fit.rates { rate.celsius > 150.0 }
 
   var warnings = List<Warning>()
   if fit.sample_freedom == 0 {
