@@ -53,6 +53,8 @@
 19. Where my measurements show their scatter, I'm warned that the decay law can't be checked just when no
     chamber has three different times. That follows any warning that the other law fits better, and
     precedes the rest.
+20. I'm warned once to check the file's temperatures just when a chamber is above 150 °C. That follows all
+    the other warnings.
 
 ## Other rules that a user would notice
 - A chamber that shows no decay refuses the whole file, and is named. It's never dropped silently.

@@ -5,6 +5,9 @@ import ./measurements { Celsius }
 import ./prediction { Prediction }
 import ./regression { Line }
 
+// Paper is seldom aged above this, so a higher number is likely to be in °F or kelvin.
+const max_likely_celsius = 150.0
+
 pub type Warning =
   | scatter_unseen
   | better_law(Law)
@@ -120,6 +123,7 @@ pub fn find(fit: Fit, predicted: Prediction, shelf: Celsius) -> List<Warning> {
   warnings.append(about_repeats(fit))
   if predicted.energy.low <= 0.0 { warnings.push(:energy_may_be_zero) }
   if fit.rates.all(rate => rate.celsius < shelf) { warnings.push(:hot_shelf) }
+  if fit.rates.any(rate => rate.celsius > max_likely_celsius) { warnings.push(:hot_chamber) }
   warnings
 }
 
