@@ -900,3 +900,37 @@ test "chambers in °F get one warning" with scenarios {
       == CommandResult { stdout: "20,75600,40000,143000\n", stderr: hot_chamber_warning }
   })
 }
+
+const far_start_warning =
+  "Warning: the start is far from every reading: check that --start is in the file's unit.\n"
+
+// The 437-year paper's readings, as percentages of 1200.
+test "a start in another unit than the readings gets a warning" with scenarios {
+  rows = "A,60,0,98.7\nA,60,15,97.2\nA,60,30,90.5\nA,60,60,86.8\n"
+    + "B,70,0,101.3\nB,70,15,90.8\nB,70,30,84.2\nB,70,60,70.2\n"
+    + "C,80,0,99.7\nC,80,15,76.0\nC,80,30,62.3\nC,80,60,44.5\n"
+    + "D,90,0,100.8\nD,90,15,56.9\nD,90,30,39.6\nD,90,60,25.4\n"
+  expected = """
+    Shelf life at 20 °C, until the value falls to 300:
+      37.7 years (95% interval: 19.4 to 73.1)
+    {far_start_warning}
+    Decay: Ekenstam's law
+    Starting value: 1200 (given)
+    Activation energy: 100.4 kJ/mol (95% interval: 91.03 to 109.8)
+    ln A: 25.66 for A per day (95% interval: 22.48 to 28.84)
+    Correlation of slope and intercept: -0.99967
+
+    Chamber  °C  Samples  Rate per day  Std. error
+    A        60        4     0.0000248       13.4%
+    B        70        4     0.0000718        5.2%
+    C        80        4      0.000206        2.5%
+    D        90        4      0.000499        1.5%
+
+    """
+  command = "- --shelf 20 --until 300 --start 1200 --decay ekenstam"
+  with_tool(() => {
+    expect run_command(command, input: header + rows) == CommandResult { stdout: expected }
+    expect run_command("{command} --brief", input: header + rows)
+      == CommandResult { stdout: "20,37.7,19.4,73.1\n", stderr: far_start_warning }
+  })
+}
