@@ -361,6 +361,14 @@ fn modeled_warnings(chambers: [Chamber], law: Law, asked: Question) -> List<Text
 
   if chambers.all(chamber => asked.shelf > chamber.celsius) { starts.push("the shelf is hotter") }
   if chambers.any(chamber => chamber.celsius > 150.0) { starts.push("a chamber is hotter") }
+
+  if asked.start is some(start) and (law == :ekenstam or asked.end is :until(_)) {
+    ratios = chambers.flat_map(chamber => chamber.samples.map(sample => start / sample.value))
+    if ratios.all(ratio => ratio > 2.0) or ratios.all(ratio => ratio < 0.5) {
+      starts.push("the start is far")
+    }
+  }
+
   starts
 }
 
@@ -431,6 +439,19 @@ test "a report has the model's warnings and intervals, whichever rows are copied
   }
 }
 
+// Draws studies until five have had a life, and compares each with the model after `rewrite`.
+fn expect_modeled_reports(seed: u64, law: Law, rewrite: fn(edit List<Chamber>, edit random.Rng)) {
+  var rng = random.new(seed), answered = 0
+  while answered < 5 {
+    var chambers = varied_study(edit rng)
+    rewrite(edit chambers, edit rng)
+    asked = varied_question(edit rng)
+    _ = expect_modeled_warnings(chambers, law, asked) catch Refusal(_) { continue }
+    expect_as_modeled(chambers, law, asked)
+    answered += 1
+  }
+}
+
 // Keeps the first two samples, and adds up to three that are measured at the same times. Day 0 may
 // be written as -0.
 fn at_two_times(chamber: Chamber, edit rng: random.Rng) -> Chamber {
@@ -445,37 +466,27 @@ fn at_two_times(chamber: Chamber, edit rng: random.Rng) -> Chamber {
   Chamber { ..chamber, samples }
 }
 
-test "a report has the model's warnings and intervals, whichever chambers have only two times" (
-  seed: u64,
-  law: Law,
-) {
-  var rng = random.new(seed), answered = 0
-  while answered < 5 {
-    var chambers = varied_study(edit rng)
+test "a report is the model's, whichever chambers have only two times" (seed: u64, law: Law) {
+  expect_modeled_reports(seed, law, (edit chambers, edit rng) => {
     for edit chamber in chambers {
       if rng.below(4) > 0 { chamber = at_two_times(chamber, edit rng) }
     }
-
-    asked = varied_question(edit rng)
-    _ = expect_modeled_warnings(chambers, law, asked) catch Refusal(_) { continue }
-    expect_as_modeled(chambers, law, asked)
-    answered += 1
-  }
+  })
 }
 
-test "a report has the model's warnings and intervals, if its temperatures are in °F or kelvin" (
-  seed: u64,
-  law: Law,
-) {
-  var rng = random.new(seed), answered = 0
-  while answered < 5 {
+test "a report is the model's, if its temperatures are in °F or kelvin" (seed: u64, law: Law) {
+  expect_modeled_reports(seed, law, (edit chambers, edit rng) => {
     (degree, freezing) = [(1.8, 32.0), (1.0, 273.15)][rng.below(2)]
-    var chambers = varied_study(edit rng)
     for edit chamber in chambers { chamber.celsius = chamber.celsius * degree + freezing }
+  })
+}
 
-    asked = varied_question(edit rng)
-    _ = expect_modeled_warnings(chambers, law, asked) catch Refusal(_) { continue }
-    expect_as_modeled(chambers, law, asked)
-    answered += 1
-  }
+// The readings are up to 20 times too large or too small for any start that's given.
+test "a report is the model's, if its readings aren't in the start's unit" (seed: u64, law: Law) {
+  expect_modeled_reports(seed, law, (edit chambers, edit rng) => {
+    unit = (6.0 * rng.float() - 3.0).exp()
+    for edit chamber in chambers {
+      for edit sample in chamber.samples { sample.value *= unit }
+    }
+  })
 }
