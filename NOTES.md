@@ -54,7 +54,9 @@
     chamber has three different times. That follows any warning that the other law fits better, and
     precedes the rest.
 20. I'm warned once to check the file's temperatures just when a chamber is above 150 °C. That follows all
-    the other warnings.
+    the other warnings, except rule 21's.
+21. I'm warned, last, to check `--start` just when it isn't ignored, and it's above twice the file's highest
+    value or below half its lowest. No warning of rules 19 to 21 changes a number or causes a refusal.
 
 ## Other rules that a user would notice
 - A chamber that shows no decay refuses the whole file, and is named. It's never dropped silently.

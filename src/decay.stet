@@ -2,7 +2,7 @@
 part laws
 
 import math
-import ./measurements { Celsius, Chamber }
+import ./measurements { Celsius, Chamber, Value }
 import ./refusal { Refusal }
 import ./regression { Line }
 
@@ -16,6 +16,8 @@ pub data Rate {
   sample_count: Size,
   is_all_repeated: Bool,  // every one of the samples has an equal
   has_third_time: Bool,   // they're from three or more different times
+  lowest_value: Value,
+  highest_value: Value,
   per_day: F64,
   relative_error: F64,  // the standard error over the rate, which is also that of its logarithm
 }
@@ -35,16 +37,25 @@ pub data Scores { chosen: F64, other: F64 }
 // nothing shows the samples' scatter, and then each `relative_error` is only that of rounding.
 pub data Decay { rates: List<Rate>, freedom: Int, log_start: LogStart?, scores: Scores }
 
-// True if there's one rate for each chamber, in order, with its name, its temperature and the
-// truth about its samples.
+// True if there's one rate for each chamber, in order.
 pub spec fn are_rates_of(rates: [Rate], chambers: [Chamber]) -> Bool {
-  rates.size == chambers.size and every index, rate in rates {
-    rate.chamber == chambers[index].name
-      and rate.celsius == chambers[index].celsius
-      and rate.sample_count == chambers[index].samples.size
-      and rate.is_all_repeated == has_each_sample_twice(chambers[index])
-      and rate.has_third_time == can_show_law(chambers[index])
-  }
+  rates.size == chambers.size and every index, rate in rates { is_rate_of(rate, chambers[index]) }
+}
+
+// True if the rate has the chamber's name, its temperature and the truth about its samples.
+pub spec fn is_rate_of(rate: Rate, chamber: Chamber) -> Bool {
+  rate.chamber == chamber.name
+    and rate.celsius == chamber.celsius
+    and rate.sample_count == chamber.samples.size
+    and rate.is_all_repeated == has_each_sample_twice(chamber)
+    and rate.has_third_time == can_show_law(chamber)
+    and has_extremes_of(rate, chamber)
+}
+
+pub spec fn has_extremes_of(rate: Rate, chamber: Chamber) -> Bool {
+  (every sample in chamber.samples { rate.lowest_value <= sample.value <= rate.highest_value })
+    and (any sample in chamber.samples { sample.value == rate.lowest_value })
+    and any sample in chamber.samples { sample.value == rate.highest_value }
 }
 
 pub spec fn has_each_sample_twice(chamber: Chamber) -> Bool {
@@ -118,18 +129,7 @@ pub fn measure(chambers: [Chamber], law: Law = :first_order) -> Decay {
   scatter = if freedom > 0 { max((misfit / F64(freedom)).sqrt(), resolution) } else { resolution }
 
   var rates = List<Rate>()
-  for index, chamber in chambers {
-    trend = trends[index]
-    rates.push(Rate {
-      chamber: chamber.name,
-      celsius: chamber.celsius,
-      sample_count: chamber.samples.size,
-      is_all_repeated: is_all_repeated(chamber),
-      has_third_time: has_third_time(chamber),
-      per_day: trend.per_day(),
-      relative_error: scatter * trend.rate_error / trend.rate,
-    })
-  }
+  for index, chamber in chambers { rates.push(rate_of(chamber, trends[index], scatter)) }
 
   least_score = F64(freedom) * resolution * resolution
   scores = Scores {
@@ -138,6 +138,24 @@ pub fn measure(chambers: [Chamber], law: Law = :first_order) -> Decay {
   }
 
   Decay { rates, freedom, log_start: estimate_start(chambers, scatter), scores }
+}
+
+fn rate_of(chamber: Chamber, trend: Trend, scatter: F64) -> Rate {
+  claim if succeeds { is_rate_of(result, chamber) }
+
+  lowest = chamber.samples.min_by(sample => sample.value) else panic("a trend takes samples")
+  highest = chamber.samples.max_by(sample => sample.value) else panic("a trend takes samples")
+  Rate {
+    chamber: chamber.name,
+    celsius: chamber.celsius,
+    sample_count: chamber.samples.size,
+    is_all_repeated: is_all_repeated(chamber),
+    has_third_time: has_third_time(chamber),
+    lowest_value: lowest.value,
+    highest_value: highest.value,
+    per_day: trend.per_day(),
+    relative_error: scatter * trend.rate_error / trend.rate,
+  }
 }
 
 // This can't fail, since the law that wasn't chosen mustn't cause a refusal.

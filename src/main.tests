@@ -934,3 +934,65 @@ test "a start in another unit than the readings gets a warning" with scenarios {
       == CommandResult { stdout: "20,37.7,19.4,73.1\n", stderr: far_start_warning }
   })
 }
+
+const at_120 = "A,120,0,80\nA,120,0,78.5\nA,120,12,55.1\nA,120,12,54.2\n"
+
+test "one third time, a chamber at 150 °C and a start at either limit get no warning"
+    with scenarios {
+  input = header + at_120 + "B,135,0,79.2\nB,135,4,53.0\nC,150,0,79.6\nC,150,1,59.4\nC,150,2,45\n"
+  expected = """
+    Shelf life at 20 °C, until the value falls to 40:
+      5310 years (95% interval: 719 to 39200)
+
+    Starting value: 160 (given)
+    Activation energy: 102.4 kJ/mol (95% interval: 85.12 to 119.7)
+    ln A: 27.85 for A per day (95% interval: 22.76 to 32.94)
+    Correlation of slope and intercept: -0.99952
+
+    Chamber   °C  Samples  Rate per day  Std. error
+    A        120        4         0.031        2.9%
+    B        135        2           0.1        3.8%
+    C        150        3         0.285        2.7%
+
+    """
+  with_tool(() => {
+    expect run_command("- --shelf 20 --until 40 --start 160", input: input)
+      == CommandResult { stdout: expected }
+
+    command = "- --shelf 20 --until 10 --brief --start"
+    expect run_command("{command} 22.5", input: input).stderr == ""
+    for beyond in ["22.499999999999996", "160.00000000000003"] {
+      expect run_command("{command} {beyond}", input: input).stderr == far_start_warning
+    }
+  })
+}
+
+test "the warning about two times comes first, and those about units come last" with scenarios {
+  input = header + at_120 + "C,150.5,0,79.6\nC,150.5,0,78.8\nC,150.5,2,45\nC,150.5,2,45.9\n"
+  warnings = two_times_warning
+    + "Warning: two chambers always fit a line, "
+    + "so the intervals assume that chambers differ by only 5%.\n"
+    + "Warning: the shelf is hotter than every chamber: check that --shelf is in °C.\n"
+    + hot_chamber_warning
+    + far_start_warning
+  expected = """
+    Shelf life at 155 °C, until the value falls to 10:
+      0.00591 years (95% interval: 0.00496 to 0.00703)
+    {warnings}
+    Starting value: 22.4 (given)
+    Activation energy: 99.6 kJ/mol (95% interval: 89.45 to 109.8)
+    ln A: 26.99 for A per day (95% interval: 24.01 to 29.98)
+    Correlation of slope and intercept: -0.99930
+
+    Chamber     °C  Samples  Rate per day  Std. error
+    A          120        4         0.031        3.2%
+    C        150.5        4         0.278        2.1%
+
+    """
+  command = "- --shelf 155 --until 10 --start 22.4"
+  with_tool(() => {
+    expect run_command(command, input: input) == CommandResult { stdout: expected }
+    expect run_command("{command} --brief", input: input)
+      == CommandResult { stdout: "155,0.00591,0.00496,0.00703\n", stderr: warnings }
+  })
+}

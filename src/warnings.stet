@@ -19,6 +19,7 @@ pub type Warning =
   | energy_may_be_zero
   | hot_shelf
   | hot_chamber
+  | far_start
 
 pub fn Warning.message(self) -> Text {
   match self {
@@ -40,6 +41,7 @@ pub fn Warning.message(self) -> Text {
       "the activation energy's interval reaches zero, so heat may have no effect"
     :hot_shelf => "the shelf is hotter than every chamber: check that --shelf is in °C"
     :hot_chamber => "a chamber is hotter than 150 °C: check that the file's temperatures are in °C"
+    :far_start => "the start is far from every reading: check that --start is in the file's unit"
   }
 }
 
@@ -56,6 +58,13 @@ spec fn contradicts_line(rate: Rate, fit: Fit, t: F64) -> Bool {
 spec fn is_outscored(fit: Fit, t: F64) -> Bool {
   fit.sample_freedom > 0
     and fit.scores.chosen > fit.scores.other * (1.0 + t * t / F64(fit.sample_freedom))
+}
+
+// A given start was used, and it's above twice the highest value, or below half the lowest.
+spec fn has_far_start(fit: Fit, predicted: Prediction) -> Bool {
+  :given(start) = predicted.start else return false
+  (every rate in fit.rates { start > 2.0 * rate.highest_value })
+    or every rate in fit.rates { 2.0 * start < rate.lowest_value }
 }
 
 pub fn find(fit: Fit, predicted: Prediction, shelf: Celsius) -> List<Warning> {
@@ -83,8 +92,8 @@ pub fn find(fit: Fit, predicted: Prediction, shelf: Celsius) -> List<Warning> {
     not result.has(:two_times)
   }
 
-  // Each of the others is given just when NOTES.md says. The limit is written out, so that a slip
-  // in the constant would show.
+  // Each of the others is given just when NOTES.md says. The limits are written out, so that a slip
+  // in a constant would show.
   claim result.has(:two_chambers) == (fit.rates.size == 2)
   claim every name: Text {
     result.has(:barely_aged(name))
@@ -106,6 +115,14 @@ pub fn find(fit: Fit, predicted: Prediction, shelf: Celsius) -> List<Warning> {
   claim result.has(:energy_may_be_zero) == not (predicted.energy.low > 0.0)
   claim result.has(:hot_shelf) == every rate in fit.rates { shelf > rate.celsius }
   claim result.has(:hot_chamber) == any rate in fit.rates { rate.celsius > 150.0 }
+  claim result.has(:far_start) == has_far_start(fit, predicted)
+
+  // Those two come last, in that order.
+  spec before_start = result.size - if result.has(:far_start) { 1 } else { 0 }
+  claim if result.has(:far_start) { result[before_start] == :far_start }
+  claim if result.has(:hot_chamber) {
+    before_start > 0 and result[before_start - 1] == :hot_chamber
+  }
 
   var warnings = List<Warning>()
   if fit.sample_freedom == 0 {
@@ -124,11 +141,21 @@ pub fn find(fit: Fit, predicted: Prediction, shelf: Celsius) -> List<Warning> {
   if predicted.energy.low <= 0.0 { warnings.push(:energy_may_be_zero) }
   if fit.rates.all(rate => rate.celsius < shelf) { warnings.push(:hot_shelf) }
   if fit.rates.any(rate => rate.celsius > max_likely_celsius) { warnings.push(:hot_chamber) }
+  if predicted.start is :given(start) and is_far_from_readings(start, fit.rates) {
+    warnings.push(:far_start)
+  }
+
   warnings
 }
 
 fn other_law_fits_better(fit: Fit, t: F64) -> Bool {
   fit.scores.chosen > fit.scores.other * (1.0 + t * t / F64(fit.sample_freedom))
+}
+
+// Doubling is exact, where halving a tiny value could round.
+fn is_far_from_readings(start: F64, rates: [Rate]) -> Bool {
+  rates.all(rate => start > 2.0 * rate.highest_value)
+    or rates.all(rate => 2.0 * start < rate.lowest_value)
 }
 
 fn about_aging(fit: Fit, t: F64) -> List<Warning> {
