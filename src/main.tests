@@ -996,3 +996,18 @@ test "the warning about two times comes first, and those about units come last" 
       == CommandResult { stdout: "155,0.00591,0.00496,0.00703\n", stderr: warnings }
   })
 }
+
+test "a control character or a tab in a name doesn't split its chamber" with scenarios {
+  clean = tensile.replace("A,", "Oven A,")
+  pasted = clean
+    .replace("A,60,0,", "A\u{7f},60,0,")
+    .replace("A,60,90,", "A\u{7f},60,90,")
+    .replace("Oven A,", "Oven\tA,")
+    .replace("B,70,0,", "\u{1f}B\u{9d},70,0,")
+    .replace("B,70,30,", "\u{1f}B\u{9d},70,30,")
+  with_tool(() => {
+    outcome = run_command("- --shelf 20 --loss 50", input: pasted)
+    expect outcome.stdout.contains("216 years (95% interval: 144 to 323)")
+    expect outcome == run_command("- --shelf 20 --loss 50", input: clean)
+  })
+}
