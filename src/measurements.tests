@@ -36,6 +36,62 @@ test "nor does any other difference that can't be seen" {
   expect chambers.map(chamber => chamber.samples.size) == [2]
 }
 
+// All of Unicode's white space, and the line break that takes two characters.
+const white_spaces = [
+  " ",
+  "\t",
+  "\n",
+  "\r",
+  "\r\n",
+  "\u{b}",
+  "\u{c}",
+  "\u{85}",
+  "\u{a0}",
+  "\u{1680}",
+  "\u{2000}",
+  "\u{2001}",
+  "\u{2002}",
+  "\u{2003}",
+  "\u{2004}",
+  "\u{2005}",
+  "\u{2006}",
+  "\u{2007}",
+  "\u{2008}",
+  "\u{2009}",
+  "\u{200a}",
+  "\u{2028}",
+  "\u{2029}",
+  "\u{202f}",
+  "\u{205f}",
+  "\u{3000}",
+]
+
+// Every other control character, and some more that take no room.
+fn invisibles() -> List<Text> {
+  var found: List<Text> = ["\u{200b}", "\u{ad}", "\u{200e}", "\u{2060}", "\u{feff}"]
+  for code in 0..0xa0 {
+    text = "{Char(u8(code))}"
+    if (code < 0x20 or code >= 0x7f) and not white_spaces.has(text) { found.push(text) }
+  }
+
+  found
+}
+
+fn name_read_from(cell: Str) -> Text { read("{header}\"{cell}\",80,0,1\n")[0].name }
+
+test "in a name, each white space is one space, and what's invisible is dropped before trimming" {
+  word = each("Oven", "Öfen")
+  for space in white_spaces {
+    expect name_read_from("{word}{space}A") == "{word} A"
+    expect name_read_from("{word}{space}{space}A") == "{word}  A"
+    for unseen in invisibles() {
+      gap = "{unseen}{space}{unseen}"
+      expect name_read_from("{gap}{word}{gap}A{unseen}2{gap}") == "{word} A2"
+      expect name_read_from(gap) fails :bad_cell(2, :chamber)
+    }
+  }
+}
+
 test "a bad cell is refused, with its line" {
   expect complaint("{header}A,80,0,1\n\n ,80,0,1") == "line 4: chamber has to be a name"
   expect complaint("{header}A,{each("-273.15", "80C", "")},0,1")
@@ -107,16 +163,16 @@ fn spelled(number: F64, edit rng: random.Rng) -> Text {
 
 // One of many ways to write a name that all look the same.
 fn lookalike(name: Str, edit rng: random.Rng) -> Text {
-  unseen = ["\u{200b}", "\u{ad}", "\u{200e}", "\u{2060}", "\u{feff}"]
+  unseen = invisibles()
   var text = ""
   for char in name.chars {
     text.add(match char {
-      ' ' => one_of([" ", "\u{a0}", "\u{202f}", "\u{2009}"], edit rng)
+      ' ' => one_of(white_spaces, edit rng)
       'Ö' => one_of(["Ö", "O\u{308}"], edit rng)
       else => "{char}"
     })
 
-    if rng.below(8) == 0 { text.add(one_of(unseen, edit rng)) }
+    if rng.below(8) == 0 { text.add(unseen[rng.below(unseen.size)]) }
   }
 
   text
@@ -126,7 +182,7 @@ fn lookalike(name: Str, edit rng: random.Rng) -> Text {
 fn dressed(text: Str, edit rng: random.Rng) -> Text {
   spaces = ["", "", " ", "\t ", "\u{a0}"]
   padded = one_of(spaces, edit rng) + text + one_of(spaces, edit rng)
-  is_quoted = rng.below(4) == 0 or text.bytes.any(byte => byte is ',' | '"' | '\n')
+  is_quoted = rng.below(4) == 0 or text.bytes.any(byte => byte is ',' | '"' | '\n' | '\r')
   if is_quoted { "\"{padded.replace("\"", "\"\"")}\"" } else { padded }
 }
 
