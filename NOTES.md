@@ -57,6 +57,9 @@
     the other warnings, except rule 21's.
 21. I'm warned, last, to check `--start` just when it isn't ignored, and it's above twice the file's highest
     value or below half its lowest. No warning of rules 19 to 21 changes a number or causes a refusal.
+22. Names that differ only in invisible characters or the kind of space are one chamber. Each tab, line
+    break or other white space counts as one space, and every other control character is dropped, before
+    trimming. A name that's left empty is refused, with its line.
 
 ## Other rules that a user would notice
 - A chamber that shows no decay refuses the whole file, and is named. It's never dropped silently.
@@ -93,7 +96,9 @@
 - The 5% by which chambers differ is in their rates, so it sets no floor on the start's interval.
 - The file is UTF-8, with commas and decimal points. Columns may be in any order and any case. Other
   columns, empty rows and spaces around a cell, no-break ones too, are ignored. Chambers' names are
-  case-sensitive, but invisible characters, the kind of space and how an accent is stored don't count.
+  case-sensitive, but how an accent is stored doesn't count.
+- In a name, CR LF is one line break, and so one space. Two spaces in a row stay two. The invisible
+  characters are the control characters and those that Unicode calls default ignorable.
 - A quoted cell that has a line break is refused with its line if it has three or more numbers between
   commas or line breaks, or if it has four or more commas and both begins and ends with a comma or a
   line break. That's what a pair of stray quotes, such as ditto marks, makes of a row.

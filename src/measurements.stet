@@ -161,15 +161,25 @@ fn add_row(edit chambers: Map<Text, Chamber>, row: [Text], layout: Layout, line:
 
 // Pasted text can differ in ways that nobody can see, and those mustn't make a second chamber.
 fn visible_name(cell: Str) -> Text {
-  if cell.bytes.is_ascii() { return unicode.trim(cell) }
+  if cell.bytes.all(byte => byte is ' '..='~') { return unicode.trim(cell) }
 
-  var visible = ""
+  var visible = "", follows_cr = false
   for char in cell.chars {
-    if unicode.is_default_ignorable(char) { continue }
-    visible.push_char(if char.is_space() and Int(char) > 127 { ' ' } else { char })
+    if is_invisible(char) { continue }
+
+    // CR LF is one line break, so it's one space.
+    if not (follows_cr and char == '\n') {
+      visible.push_char(if char.is_space() { ' ' } else { char })
+    }
+
+    follows_cr = char == '\r'
   }
 
   unicode.nfc(unicode.trim(visible))
+}
+
+fn is_invisible(char: Char) -> Bool {
+  unicode.is_default_ignorable(char) or (unicode.category(char) == :control and not char.is_space())
 }
 
 const separators = ascii_set(",\n")
