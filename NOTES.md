@@ -1,25 +1,36 @@
 # Notes
 
 ## Open questions about the spec
-1. **Is standard error the right place for the warnings under `--brief`?** The row was asked for in place
-   of the report, with no word on warnings, but rules 8, 10, 11 and 13 say that they're always given. So
-   they follow the row on standard error. A terminal shows them right under it, and a file or a pipe
-   gets only the row. A spreadsheet therefore doesn't show which of its rows had a warning.
+1. **Is it acceptable that unevenly aged chambers can still look too sure in three cases?** The third
+   factor is as you gave it, and rule 3 lists these as exceptions until you decide. Each share is of the
+   95% intervals from 20,000 simulated studies.
+   - It comes from the slope, so it does less for a shelf among the ovens. Where only the middle chambers
+     are well aged and chambers differ by 14%, the life at 75 °C was missed in 7% of unwarned studies with
+     four chambers, and in 10% with seven. At 20 °C it was missed in 3%.
+   - One chamber with an error over 25% turns it off. With 360 days at 60 °C, 14 at each of 70, 80 and
+     90 °C, and chambers that differ by 14%, that happened in 43% of studies. Of those, 12% missed at 20 °C,
+     against 3% of the rest. They do get the warning that a chamber has aged little.
+   - Where chambers differ by 30%, up to 6% of unwarned studies missed at 20 °C.
 
 ## Rules that must always hold
 1. I get no lifetime from data at a single temperature, however many chambers supplied it.
 2. I get no lifetime from a fit whose activation energy is zero or negative.
-3. A distant extrapolation never looks surer than it is. Under either law, the interval carries the
-   uncertainty of the slope, of the intercept and their correlation, and of any estimated start. It
-   holds the truth as often as it says, with six exceptions. It can miss more often with only two
-   chambers, with a chamber that has barely aged, and with two measurements in each chamber. Where
-   chambers differ by 15% or more, a hot shelf can miss a little too often (7% at 110 °C in my
-   simulations). And it can miss more often by Ekenstam's law with hundreds of samples that scatter by
-   20% or more, and with an `--until` within about 1% of an estimated start.
+3. Under either law, the interval carries the uncertainty of the slope, of the intercept and their
+   correlation, and of any estimated start. So a distant extrapolation holds the truth as often as it says,
+   if my paper follows the Arrhenius law and the law that I chose, my file and options say what I meant,
+   and each row is a separate sample with an error of its own. Any one study can still miss by luck. And
+   intervals can miss more often than they say:
+   - with only two chambers, a chamber that has barely aged, or two measurements in each chamber
+   - on a hot shelf, where chambers differ by 15% or more (7% at 110 °C in my simulations)
+   - with unevenly aged chambers, on a shelf among the ovens, or where they differ by more than 20%
+   - by Ekenstam's law, with hundreds of samples that scatter by about 10% or more, or dozens by 30%
+   - with an `--until` close to an estimated start: within about 1% at 3% scatter, and farther with more
+   - with readings that are rounded so coarsely that they hide their scatter
 4. If my paper's decay follows the law that I chose, first order or Ekenstam's, and the Arrhenius law,
    exact data gives me its true activation energy and lifetime, in any unit. Decay that follows neither
    law gets no model or warning of its own.
-5. None of my measurements is skipped or misread silently. A bad one is refused, with its line.
+5. None of my measurements is skipped or misread silently. A bad one is refused, with its line. The one
+   exception is a mistyped row between two stray quotes, which can pass for part of a note.
 6. I never see an infinity, a NaN or a backward interval in place of an answer.
 7. Where my measurements show their scatter, I get no lifetime unless decay is clear of it at two
    different temperatures. If it is, I'm not refused as scatter, and every chamber stays in the fit.
