@@ -66,6 +66,15 @@ for shape in '8 125001' '100000 3'; do
   expect_text out 'try --decay ekenstam'
 done
 
+# Chambers in °F, at two times, with a start in another unit, get each of those warnings once. The
+# one replicate has a control character in its name, and alone it would be refused.
+{ study 100000 2; printf 'c0\177,60,0,100.1\n'; } | awk -F, -v OFS=, 'NR > 1 { $2 = $2 * 1.8 + 32 } 1' > slips.csv
+timeout 60 "$PROGRAM" slips.csv --shelf 20 --until 300 --start 1200 --brief > out 2> err
+expect_text err 'with two times'
+expect_text err 'hotter than 150'
+expect_text err 'the start is far'
+test "$(grep -c . err)" = 3
+
 # Fifty thousand chambers are still one temperature.
 code=0
 study 200000 3 | grep -E '^chamber|^c[0-9]+,80,' | "$PROGRAM" - --shelf 20 --loss 50 > out 2> err || code=$?
