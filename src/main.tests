@@ -1,23 +1,26 @@
 // These tests run the real main on a simulated machine.
 import random
 import server/scenarios { CommandResult, run_command }
+import ./end_to_end/messages {
+  all_repeated_warning, already_there, bad_input, bad_options, barely_aged_warning,
+  better_law_warning, energy_not_positive, far_start_warning, faster_than_line_warning,
+  hot_chamber_warning, hot_shelf_warning, nothing_to_spare, refused, scatter_unseen_warning,
+  single_temperature, two_chambers_warning, two_times_warning, unclear_decay, unknown_start,
+}
+import ./end_to_end/studies {
+  before_and_after, cool, four_ovens, header, mid, oven, oven2, polymerization, polymerization_file,
+  room, short, six_rows, tensile, tensile_file,
+}
 import ./helpers { varied_law, varied_question, varied_study }
 
-const tensile: [u8] = embed "../examples/tensile.csv"
-const polymerization: [u8] = embed "../examples/polymerization.csv"
-const header = "chamber,celsius,days,value\n"
-
-fn with_tool(scene: fn()) {
-  text = tensile.utf8() else panic("the example is text")
-  scenarios.run(main, autostart: false, files: [("tensile.csv", text)], scene)
+pub fn with_tool(scene: fn()) {
+  files = [("tensile.csv", tensile_file), ("polymerization.csv", polymerization_file)]
+  scenarios.run(main, autostart: false, files: files, scene)
 }
 
-fn run_on(rows: Str) -> CommandResult {
-  run_command("- --shelf 20 --loss 50", input: header + rows)
-}
-
-fn refused(reason: Str) -> CommandResult {
-  CommandResult { exit_code: 1, stderr: "paperlife: refused: {reason}\n" }
+// Gives the rows to the program on standard input, under the usual header.
+pub fn run_on(rows: Str, options: Str = "--shelf 20 --loss 50") -> CommandResult {
+  run_command("- {options}", input: header + rows)
 }
 
 // The fit's numbers were checked by a separate calculation from the normal equations.
@@ -62,18 +65,14 @@ test "the life is the one for the shelf and loss on the command line" with scena
 test "one temperature is refused, however it's spelled" with scenarios {
   with_tool(() => {
     expect run_on("A,80,0,100\nA,80,5,90\nA,80,9,80\nB,80.0,0,100\nB,8e1,9,70\nC,+80,0,100\n")
-      == refused(
-        "all the data is from a single temperature, and an activation energy takes two or more"
-      )
+      == refused(single_temperature)
   })
 }
 
 test "a hotter chamber that ages no faster is refused" with scenarios {
   hotter = each("B,90,0,100\nB,90,5,95\nB,90,9,90\n", "B,90,0,300\nB,90,5,270\nB,90,9,240\n")
   with_tool(() => {
-    expect run_on("A,80,0,100\nA,80,5,90\nA,80,9,80\n" + hotter) == refused(
-      "the fitted activation energy is zero or negative, so heat doesn't speed this aging"
-    )
+    expect run_on("A,80,0,100\nA,80,5,90\nA,80,9,80\n" + hotter) == refused(energy_not_positive)
   })
 }
 
@@ -85,9 +84,7 @@ test "data that's too scant or too extreme is refused, with its reason" with sce
       == refused("chamber A needs measurements at two or more times")
     expect run_on("A,80,0,100\nA,80,5,100\n" + hot)
       == refused("chamber A shows no decay, so it has no rate: age it longer, or leave it out")
-    expect run_on("A,80,0,100\nA,80,5,90\n" + hot) == refused(
-      "two chambers with two measurements each can't show their own uncertainty: add one more"
-    )
+    expect run_on("A,80,0,100\nA,80,5,90\n" + hot) == refused(nothing_to_spare)
     expect run_on("A,80,0,100\nA,80,1e300,90\n" + hot)
       == refused("the numbers are too large or too small to work with")
     expect run_command("tensile.csv --shelf -273 --loss 50") == refused(
@@ -98,13 +95,10 @@ test "data that's too scant or too extreme is refused, with its reason" with sce
 
 test "bad input exits with 2" with scenarios {
   with_tool(() => {
-    expect run_on("A,80,0,none\n") == CommandResult {
-      exit_code: 2,
-      stderr: "paperlife: line 2: value has to be a number above 0\n",
-    }
+    expect run_on("A,80,0,none\n") == bad_input("line 2: value has to be a number above 0")
 
     expect run_command("x.csv --shelf 20 --loss 50")
-      == CommandResult { exit_code: 2, stderr: "paperlife: \"x.csv\": no such file or folder\n" }
+      == bad_input("\"x.csv\": no such file or folder")
   })
 }
 
@@ -131,38 +125,20 @@ test "a missing or impossible option exits with 2" with scenarios {
 test "warnings come right under the lifetime" with scenarios {
   with_tool(() => {
     lines = run_on("A,70,0,100\nA,70,10,90\nA,70,20,82\nB,90,0,100\nB,90,5,70\n").stdout.lines()
-    expect lines[2]
-      == "Warning: two chambers always fit a line, so the intervals assume that chambers differ by only 5%."
+    expect lines[2] == two_chambers_warning
   })
-}
-
-// A paper whose true life is 202 years. The room's controls only wobble, and so does `brief`.
-const room = "room,23,0,61.0\nroom,23,15,59.2\nroom,23,30,60.8\nroom,23,45,59.1\nroom,23,60,59.6\n"
-const cool = "cool,60,0,60.9\ncool,60,15,58.6\ncool,60,30,58.9\ncool,60,45,56.2\ncool,60,60,56.4\n"
-const brief = "brief,80,0,60.2\nbrief,80,1,60.6\nbrief,80,2,59.3\n"
-const mid = "mid,80,0,60.3\nmid,80,15,51.0\nmid,80,30,44.9\nmid,80,45,38.1\nmid,80,60,32.7\n"
-const oven = "oven,90,0,60.4\noven,90,15,40.2\noven,90,30,28.3\noven,90,45,18.8\noven,90,60,13.1\n"
-
-const oven2 =
-  "oven2,90,0,59.5\noven2,90,15,41.6\noven2,90,30,27.6\noven2,90,45,19.4\noven2,90,60,12.8\n"
-
-fn refused_as_scatter() -> CommandResult {
-  refused(
-    "decay is clear of the scatter at fewer than two temperatures: "
-      + "age the samples longer, or add a chamber"
-  )
 }
 
 test "controls that only wobble aren't a second temperature" with scenarios {
   rows = each(room + oven, room + oven + oven2)
-  with_tool(() => { expect run_on(rows) == refused_as_scatter() })
+  with_tool(() => { expect run_on(rows) == refused(unclear_decay) })
 }
 
 test "decay has to be clear at the confidence that's asked for" with scenarios {
   expected = """
     Shelf life at 20 °C, until 50% is lost:
       198 years (95% interval: 37.5 to 1040)
-    Warning: two chambers always fit a line, so the intervals assume that chambers differ by only 5%.
+    {two_chambers_warning}
 
     Activation energy: 99.67 kJ/mol (95% interval: 78.41 to 121)
     ln A: 29.34 for A per day (95% interval: 22.27 to 36.41)
@@ -175,8 +151,7 @@ test "decay has to be clear at the confidence that's asked for" with scenarios {
     """
   with_tool(() => {
     expect run_on(cool + oven) == CommandResult { stdout: expected }
-    expect run_command("- --shelf 20 --loss 50 --confidence 99.9", input: header + cool + oven)
-      == refused_as_scatter()
+    expect run_on(cool + oven, "--shelf 20 --loss 50 --confidence 99.9") == refused(unclear_decay)
   })
 }
 
@@ -184,7 +159,7 @@ test "an unclear chamber stays in the fit if two temperatures are clear" with sc
   expected = """
     Shelf life at 20 °C, until 50% is lost:
       179 years (95% interval: 37.6 to 853)
-    Warning: chamber room has aged little beyond the scatter, so the intervals are approximate.
+    {barely_aged_warning("room")}
 
     Activation energy: 98.42 kJ/mol (95% interval: 77.65 to 119.2)
     ln A: 28.93 for A per day (95% interval: 21.95 to 35.9)
@@ -205,29 +180,24 @@ test "one clear chamber is enough for its temperature" with scenarios {
   expected = """
     Shelf life at 20 °C, until 50% is lost:
       181 years (95% interval: 28.6 to 1150)
-    Warning: chamber brief has aged little beyond the scatter, so the intervals are approximate.
+    {barely_aged_warning("short")}
 
     Activation energy: 98.55 kJ/mol (95% interval: 74.01 to 123.1)
     ln A: 28.97 for A per day (95% interval: 20.73 to 37.2)
     Correlation of slope and intercept: -0.99990
 
     Chamber  °C  Samples  Rate per day  Std. error
-    brief    80        3       0.00753      124.1%
+    short    80        3       0.00753      124.1%
     mid      80        5        0.0101        2.8%
     oven     90        5        0.0254        1.1%
 
     """
   with_tool(() => {
-    expect run_on(brief + mid + oven) == CommandResult { stdout: expected }
+    expect run_on(short + mid + oven) == CommandResult { stdout: expected }
   })
 }
 
-const before_and_after = "A,50,0,61.0\nA,50,90,54.9\nB,60,0,60.2\nB,60,90,52.6\nC,70,0,59.6\n"
-  + "C,70,90,43.5\nD,80,0,60.5\nD,80,90,24.2\nE,90,0,59.8\nE,90,90,6.1\n"
-
 test "before-and-after readings get a warning, ahead of any other" with scenarios {
-  warning = "Warning: with two measurements in each chamber, scatter can pass for decay, "
-    + "so the intervals are approximate.\n"
   rest = """
 
     Activation energy: 78.21 kJ/mol (95% interval: 46.61 to 109.8)
@@ -245,24 +215,20 @@ test "before-and-after readings get a warning, ahead of any other" with scenario
   at_20 = "Shelf life at 20 °C, until 50% is lost:\n  44.5 years (95% interval: 6.49 to 306)\n"
   at_95 =
     "Shelf life at 95 °C, until 50% is lost:\n  0.0645 years (95% interval: 0.0263 to 0.159)\n"
-  hot_shelf = "Warning: the shelf is hotter than every chamber: check that --shelf is in °C.\n"
   with_tool(() => {
-    expect run_on(before_and_after) == CommandResult { stdout: at_20 + warning + rest }
-    expect run_command("- --shelf 95 --loss 50", input: header + before_and_after)
-      == CommandResult { stdout: at_95 + warning + hot_shelf + rest }
+    expect run_on(before_and_after)
+      == CommandResult { stdout: "{at_20}{scatter_unseen_warning}\n{rest}" }
+    expect run_on(before_and_after, "--shelf 95 --loss 50")
+      == CommandResult { stdout: "{at_95}{scatter_unseen_warning}\n{hot_shelf_warning}\n{rest}" }
   })
 }
-
-const four_ovens = "A,60,0,100.6\nA,60,40,93.9\nA,60,80,90.2\nB,70,0,99.5\nB,70,40,87.0\n"
-  + "B,70,80,74.0\nC,80,0,100.6\nC,80,40,66.3\nC,80,80,45.1\nD,90,0,99.3\nD,90,40,36.6\n"
-  + "D,90,80,13.0\n"
 
 // The room's samples clearly lost 5% in about 0.15 years. The ovens alone would say 9 years.
 test "a cool chamber that clearly ages far faster than the ovens imply isn't ignored"
     with scenarios {
   rows = "room,23,0,100.3\nroom,23,40,96.1\nroom,23,80,93.0\n" + four_ovens
   with_tool(() => {
-    life = run_command("- --shelf 23 --loss 5", input: header + rows).stdout.lines()[1]
+    life = run_on(rows, "--shelf 23 --loss 5").stdout.lines()[1]
     [_, _, _, _, low, ..] = life.words().list() else panic("the life has an interval")
     expect low.to_float() is some(years) and years < 0.15
   })
@@ -272,9 +238,7 @@ test "a cool chamber that clearly ages far faster than the ovens imply isn't ign
 test "a repeated row doesn't pass for a measure of the scatter" with scenarios {
   two = "room,23,0,61.0\nroom,23,0,61.0\nroom,23,60,59.6\noven,90,0,60.4\noven,90,60,13.1\n"
   with_tool(() => {
-    expect run_on(two) == refused(
-      "two chambers with two measurements each can't show their own uncertainty: add one more"
-    )
+    expect run_on(two) == refused(nothing_to_spare)
 
     report = run_on(before_and_after + "A,50,0,61.0\n").stdout
     expect report == run_on(before_and_after).stdout.replace("50        2", "50        3")
@@ -308,7 +272,7 @@ test "nor do rounded readings that happen to fit exactly" with scenarios {
   expected = """
     Shelf life at 20 °C, until 50% is lost:
       67.3 years (95% interval: 2.57 to 1760)
-    Warning: two chambers always fit a line, so the intervals assume that chambers differ by only 5%.
+    {two_chambers_warning}
 
     Activation energy: 99.08 kJ/mol (95% interval: 52.53 to 145.7)
     ln A: 30.17 for A per day (95% interval: 14.3 to 46.05)
@@ -328,12 +292,12 @@ test "nor do rounded readings that happen to fit exactly" with scenarios {
 // The room's samples lost 5% in 80 days, with an error of 32%. At 99%, that could be a wobble.
 test "room controls that contradict the answer are named, at the confidence that's asked for"
     with scenarios {
-  input = header + "room,23,0,100.3\nroom,23,40,97.2\nroom,23,80,95.3\n" + four_ovens
+  rows = "room,23,0,100.3\nroom,23,40,97.2\nroom,23,80,95.3\n" + four_ovens
   at_95 = """
     Shelf life at 23 °C, until 5% is lost:
       9.26 years (95% interval: 4.75 to 18.1)
-    Warning: chamber room has aged little beyond the scatter, so the intervals are approximate.
-    Warning: chamber room has aged faster than the line allows, so the life may be far too long.
+    {barely_aged_warning("room")}
+    {faster_than_line_warning("room")}
 
     Activation energy: 99.06 kJ/mol (95% interval: 89.13 to 109)
     ln A: 29.13 for A per day (95% interval: 25.76 to 32.51)
@@ -342,7 +306,7 @@ test "room controls that contradict the answer are named, at the confidence that
   at_99 = """
     Shelf life at 23 °C, until 5% is lost:
       9.26 years (99% interval: 3.25 to 26.4)
-    Warning: chamber room has aged little beyond the scatter, so the intervals are approximate.
+    {barely_aged_warning("room")}
 
     Activation energy: 99.06 kJ/mol (99% interval: 83.49 to 114.7)
     ln A: 29.13 for A per day (99% interval: 23.84 to 34.43)
@@ -360,23 +324,19 @@ test "room controls that contradict the answer are named, at the confidence that
 
     """
   with_tool(() => {
-    expect run_command("- --shelf 23 --loss 5", input: input)
-      == CommandResult { stdout: at_95 + rest }
-    expect run_command("- --shelf 23 --loss 5 --confidence 99", input: input)
+    expect run_on(rows, "--shelf 23 --loss 5") == CommandResult { stdout: at_95 + rest }
+    expect run_on(rows, "--shelf 23 --loss 5 --confidence 99")
       == CommandResult { stdout: at_99 + rest }
   })
 }
-
-const six_rows =
-  "A,70,0,60.2\nA,70,30,53.1\nA,70,60,48.3\nB,90,0,60.5\nB,90,10,46.2\nB,90,20,36.4\n"
 
 test "rows that are pasted twice still count, and their chambers are named" with scenarios {
   expected = """
     Shelf life at 20 °C, until 50% is lost:
       207 years (95% interval: 100 to 424)
-    Warning: two chambers always fit a line, so the intervals assume that chambers differ by only 5%.
-    Warning: every measurement of chamber A is repeated, so the intervals may be too narrow.
-    Warning: every measurement of chamber B is repeated, so the intervals may be too narrow.
+    {two_chambers_warning}
+    {all_repeated_warning("A")}
+    {all_repeated_warning("B")}
 
     Activation energy: 100.2 kJ/mol (95% interval: 90.25 to 110.2)
     ln A: 29.52 for A per day (95% interval: 26.13 to 32.9)
@@ -398,8 +358,8 @@ test "copies count in any order and spelling, and one lone measurement spares it
   expected = """
     Shelf life at 20 °C, until 50% is lost:
       193 years (95% interval: 91.3 to 407)
-    Warning: two chambers always fit a line, so the intervals assume that chambers differ by only 5%.
-    Warning: every measurement of chamber B is repeated, so the intervals may be too narrow.
+    {two_chambers_warning}
+    {all_repeated_warning("B")}
 
     Activation energy: 99.38 kJ/mol (95% interval: 89.09 to 109.7)
     ln A: 29.25 for A per day (95% interval: 25.76 to 32.73)
@@ -429,10 +389,10 @@ test "a chamber can get all three of its warnings, ahead of the one about the sh
   expected = """
     Shelf life at 95 °C, until 5% is lost:
       0.00355 years (95% interval: 0.00311 to 0.00405)
-    Warning: chamber room has aged little beyond the scatter, so the intervals are approximate.
-    Warning: chamber room has aged faster than the line allows, so the life may be far too long.
-    Warning: every measurement of chamber room is repeated, so the intervals may be too narrow.
-    Warning: the shelf is hotter than every chamber: check that --shelf is in °C.
+    {barely_aged_warning("room")}
+    {faster_than_line_warning("room")}
+    {all_repeated_warning("room")}
+    {hot_shelf_warning}
 
     Activation energy: 98.94 kJ/mol (95% interval: 90.9 to 107)
     ln A: 29.09 for A per day (95% interval: 26.35 to 31.84)
@@ -447,7 +407,7 @@ test "a chamber can get all three of its warnings, ahead of the one about the sh
 
     """
   with_tool(() => {
-    expect run_command("- --shelf 95 --loss 5", input: header + controls + controls + four_ovens)
+    expect run_on(controls + controls + four_ovens, "--shelf 95 --loss 5")
       == CommandResult { stdout: expected }
   })
 }
@@ -455,10 +415,8 @@ test "a chamber can get all three of its warnings, ahead of the one about the sh
 test "there has to be exactly one end" with scenarios {
   ends = each("", " --loss 50 --until 300")
   with_tool(() => {
-    expect run_command("tensile.csv --shelf 20{ends}") == CommandResult {
-      exit_code: 2,
-      stderr: "paperlife: give exactly one of --loss and --until (see --help)\n",
-    }
+    expect run_command("tensile.csv --shelf 20{ends}")
+      == bad_options("give exactly one of --loss and --until")
   })
 }
 
@@ -474,7 +432,7 @@ test "a start or an end has to be finite and above zero" with scenarios {
 
   with_tool(() => {
     expect run_command("tensile.csv --shelf 20 {others} {option} {value}")
-      == CommandResult { exit_code: 2, stderr: "paperlife: {reason} (see --help)\n" }
+      == bad_options("{reason}")
   })
 }
 
@@ -495,7 +453,7 @@ test "the end has to be below a given start" with scenarios {
   (shelf, until) = each((20, "60"), (20, "60.001"), (-273, "60"))
   with_tool(() => {
     expect run_command("tensile.csv --shelf {shelf} --start 60 --until {until}")
-      == refused("the paper may already be at the --until value")
+      == refused(already_there)
     expect run_command("tensile.csv --shelf 20 --start 60 --until 59.99999999999999").exit_code == 0
   })
 }
@@ -528,32 +486,23 @@ test "a start that isn't given is estimated from day 0" with scenarios {
 test "the end has to be below an estimated start's unrounded low end" with scenarios {
   with_tool(() => {
     expect run_command("tensile.csv --shelf 20 --until 61.76").exit_code == 0
-    expect run_command("tensile.csv --shelf 20 --until 61.77")
-      == refused("the paper may already be at the --until value")
+    expect run_command("tensile.csv --shelf 20 --until 61.77") == refused(already_there)
   })
 }
 
 test "a start can't be estimated without day 0, or without scatter" with scenarios {
-  input = header + each(four_ovens.replace(",0,", ",1,"), before_and_after)
+  rows = each(four_ovens.replace(",0,", ",1,"), before_and_after)
   with_tool(() => {
-    expect run_command("- --shelf 20 --until 30", input: input)
-      == refused("the starting value can't be estimated: give --start")
-    expect run_command("- --shelf 20 --until 30 --start 60", input: input).exit_code == 0
+    expect run_on(rows, "--shelf 20 --until 30") == refused(unknown_start)
+    expect run_on(rows, "--shelf 20 --until 30 --start 60").exit_code == 0
   })
 }
 
 test "unclear decay is refused ahead of anything about the start" with scenarios {
   rows = each(room + oven, (room + oven).replace(",0,", ",1,"))
   with_tool(() => {
-    expect run_command("- --shelf 20 --until 99", input: header + rows) == refused_as_scatter()
+    expect run_on(rows, "--shelf 20 --until 99") == refused(unclear_decay)
   })
-}
-
-// A simulated paper that follows Ekenstam's law, and takes 437 years to fall to 300 at 20 °C.
-fn run_on_polymerization(options: Str, has_day_0: Bool = true) -> CommandResult {
-  text = polymerization.utf8() else panic("the example is text")
-  rows = text.lines().filter(row => has_day_0 or not row.contains(",0,"))
-  run_command("- --shelf 20 {options}", input: rows.join("\n"))
 }
 
 test "the Ekenstam example in the README" with scenarios {
@@ -575,14 +524,15 @@ test "the Ekenstam example in the README" with scenarios {
 
     """
   with_tool(() => {
-    expect run_on_polymerization("--until 300 --decay ekenstam")
+    expect run_on(polymerization, "--shelf 20 --until 300 --decay ekenstam")
       == CommandResult { stdout: expected }
-    expect run_on_polymerization("--until 1185 --decay ekenstam")
-      == refused("the paper may already be at the --until value")
+    expect run_on(polymerization, "--shelf 20 --until 1185 --decay ekenstam")
+      == refused(already_there)
   })
 }
 
 test "without day 0, Ekenstam's law needs a given start, even for a loss" with scenarios {
+  rows = polymerization.lines().filter(row => not row.contains(",0,")).join("\n")
   expected = """
     Shelf life at 20 °C, until the value falls to 300:
       274 years (95% interval: 97.1 to 771)
@@ -601,10 +551,9 @@ test "without day 0, Ekenstam's law needs a given start, even for a loss" with s
 
     """
   with_tool(() => {
-    expect run_on_polymerization("--until 300 --start 650 --decay ekenstam", has_day_0: false)
+    expect run_on(rows, "--shelf 20 --until 300 --start 650 --decay ekenstam")
       == CommandResult { stdout: expected }
-    expect run_on_polymerization("--loss 50 --decay ekenstam", has_day_0: false)
-      == refused("the starting value can't be estimated: give --start")
+    expect run_on(rows, "--shelf 20 --loss 50 --decay ekenstam") == refused(unknown_start)
   })
 }
 
@@ -613,9 +562,9 @@ test "a paper that follows Ekenstam's law gets a warning of that, ahead of any o
   expected = """
     Shelf life at 20 °C, until 75% is lost:
       29.2 years (95% interval: 2.87 to 297)
-    Warning: the other decay law fits clearly better, so the life may be far off: try --decay ekenstam.
-    Warning: chamber A has aged little beyond the scatter, so the intervals are approximate.
-    Warning: chamber B has aged little beyond the scatter, so the intervals are approximate.
+    {better_law_warning("ekenstam")}
+    {barely_aged_warning("A")}
+    {barely_aged_warning("B")}
 
     Activation energy: 65.18 kJ/mol (95% interval: 34.47 to 95.88)
     ln A: 17.79 for A per day (95% interval: 7.504 to 28.08)
@@ -629,7 +578,7 @@ test "a paper that follows Ekenstam's law gets a warning of that, ahead of any o
 
     """
   with_tool(() => {
-    expect run_on_polymerization("--loss 75") == CommandResult { stdout: expected }
+    expect run_on(polymerization, "--shelf 20 --loss 75") == CommandResult { stdout: expected }
   })
 }
 
@@ -637,7 +586,7 @@ test "and so does a first-order paper that's fitted by Ekenstam's law" with scen
   expected = """
     Shelf life at 18 °C, until 50% is lost:
       317 years (90% interval: 209 to 478)
-    Warning: the other decay law fits clearly better, so the life may be far off: try --decay first-order.
+    {better_law_warning("first-order")}
 
     Decay: Ekenstam's law
     Starting value: 62.32 (90% interval: 61.19 to 63.47)
@@ -666,23 +615,20 @@ test "--brief prints the life as a row, in place of the report" with scenarios {
     ("--shelf 2e1 --until 30", "20,228,150,344\n"),
   )
   with_tool(() => {
-    expect run_command("- {options} --brief", input: tensile) == CommandResult { stdout: row }
+    expect run_on(tensile, "{options} --brief") == CommandResult { stdout: row }
   })
 }
 
 test "--brief goes with Ekenstam's law, and takes no value" with scenarios {
   with_tool(() => {
-    expect run_command("- --shelf -18 --until 300 --decay ekenstam --brief", input: polymerization)
+    expect run_on(polymerization, "--shelf -18 --until 300 --decay ekenstam --brief")
       == CommandResult { stdout: "-18,211000,60800,734000\n" }
 
-    scenarios.write_file("paper.csv", polymerization)
     options = "--shelf 12.5 --until 300 --start 650 --decay ekenstam --confidence 90"
-    expect run_command("--brief paper.csv {options}")
+    expect run_command("--brief polymerization.csv {options}")
       == CommandResult { stdout: "12.5,966,546,1710\n" }
-    expect run_command("--brief=yes paper.csv {options}") == CommandResult {
-      exit_code: 2,
-      stderr: "paperlife: --brief doesn't take a value (see --help)\n",
-    }
+    expect run_command("--brief=yes polymerization.csv {options}")
+      == bad_options("--brief doesn't take a value")
   })
 }
 
@@ -690,38 +636,35 @@ test "with --brief, a refusal, a malformed file or a bad option gives its messag
     with scenarios {
   torn = tensile.replace("55.2", "torn")
   with_tool(() => {
-    expect run_on_polymerization("--until 1185 --decay ekenstam --brief")
-      == refused("the paper may already be at the --until value")
-    expect run_command("- --shelf 20 --loss 50 --brief", input: torn) == CommandResult {
-      exit_code: 2,
-      stderr: "paperlife: line 8: value has to be a number above 0\n",
-    }
+    expect run_on(polymerization, "--shelf 20 --until 1185 --decay ekenstam --brief")
+      == refused(already_there)
+    expect run_on(torn, "--shelf 20 --loss 50 --brief")
+      == bad_input("line 8: value has to be a number above 0")
 
-    expect run_command("tensile.csv --shelf 20 --brief") == CommandResult {
-      exit_code: 2,
-      stderr: "paperlife: give exactly one of --loss and --until (see --help)\n",
-    }
+    expect run_command("tensile.csv --shelf 20 --brief")
+      == bad_options("give exactly one of --loss and --until")
   })
 }
 
 test "with --brief, the warnings go to standard error" with scenarios {
   warnings = """
-    Warning: with two measurements in each chamber, scatter can pass for decay, so the intervals are approximate.
-    Warning: the shelf is hotter than every chamber: check that --shelf is in °C.
+    {scatter_unseen_warning}
+    {hot_shelf_warning}
 
     """
   with_tool(() => {
-    expect run_command("- --shelf 95 --loss 50 --brief", input: header + before_and_after)
+    expect run_on(before_and_after, "--shelf 95 --loss 50 --brief")
       == CommandResult { stdout: "95,0.0645,0.0263,0.159\n", stderr: warnings }
   })
 }
 
 test "the warning in the README's example of --brief" with scenarios {
-  warning = "Warning: the other decay law fits clearly better, so the life may be far off: "
-    + "try --decay first-order.\n"
   with_tool(() => {
     expect run_command("tensile.csv --shelf 18 --loss 50 --decay ekenstam --confidence 90 --brief")
-      == CommandResult { stdout: "18,317,209,478\n", stderr: warning }
+      == CommandResult {
+        stdout: "18,317,209,478\n",
+        stderr: "{better_law_warning("first-order")}\n",
+      }
   })
 }
 
@@ -746,14 +689,14 @@ fn copied_from(full: CommandResult) -> CommandResult {
 }
 
 // One chamber in five has its rows pasted twice.
-fn varied_file(edit rng: random.Rng) -> Text {
-  var file = copy header
+fn varied_rows(edit rng: random.Rng) -> Text {
+  var rows = ""
   for chamber in varied_study(edit rng) {
-    rows = chamber.samples.map(it => "{chamber.name},{chamber.celsius},{it.days},{it.value}\n")
-    file.add(rows.join("").repeat(if rng.below(5) == 0 { 2 } else { 1 }))
+    own = chamber.samples.map(it => "{chamber.name},{chamber.celsius},{it.days},{it.value}\n")
+    rows.add(own.join("").repeat(if rng.below(5) == 0 { 2 } else { 1 }))
   }
 
-  file
+  rows
 }
 
 fn varied_options(edit rng: random.Rng) -> Text {
@@ -771,11 +714,10 @@ fn varied_options(edit rng: random.Rng) -> Text {
 test "--brief gives the full report's numbers and warnings, or the same refusal" (seed: u64)
     with scenarios {
   var rng = random.new(seed)
-  input = varied_file(edit rng)
+  rows = varied_rows(edit rng)
   options = varied_options(edit rng)
   with_tool(() => {
-    expect run_command("- {options} --brief", input: input)
-      == copied_from(run_command("- {options}", input: input))
+    expect run_on(rows, "{options} --brief") == copied_from(run_on(rows, options))
   })
 }
 
@@ -834,13 +776,10 @@ test "unevenly aged chambers that line up by luck can still miss" with scenarios
 
     """
   with_tool(() => {
-    expect run_command("- --shelf 20 --loss 50 --start 1200 --confidence 99", input: header + rows)
+    expect run_on(rows, "--shelf 20 --loss 50 --start 1200 --confidence 99")
       == CommandResult { stdout: expected }
   })
 }
-
-const two_times_warning = "Warning: with two times in each chamber, "
-  + "the decay law can't be checked, so the life may be far off.\n"
 
 // A 100-year paper that follows Ekenstam's law.
 test "replicates at only two times get a warning that the law can't be checked" with scenarios {
@@ -852,6 +791,7 @@ test "replicates at only two times get a warning that the law can't be checked" 
     Shelf life at 20 °C, until 50% is lost:
       11.3 years (95% interval: 2.79 to 45.5)
     {two_times_warning}
+
     Activation energy: 60.8 kJ/mol (95% interval: 39.53 to 82.06)
     ln A: 16.26 for A per day (95% interval: 8.903 to 23.61)
     Correlation of slope and intercept: -0.99949
@@ -865,16 +805,13 @@ test "replicates at only two times get a warning that the law can't be checked" 
     """
   with_tool(() => {
     expect run_on(rows) == CommandResult { stdout: expected }
-    expect run_command("- --shelf 20 --loss 50 --brief", input: header + rows)
-      == CommandResult { stdout: "20,11.3,2.79,45.5\n", stderr: two_times_warning }
+    expect run_on(rows, "--shelf 20 --loss 50 --brief")
+      == CommandResult { stdout: "20,11.3,2.79,45.5\n", stderr: "{two_times_warning}\n" }
   })
 }
 
-const hot_chamber_warning =
-  "Warning: a chamber is hotter than 150 °C: check that the file's temperatures are in °C.\n"
-
 test "chambers in °F get one warning" with scenarios {
-  input = tensile
+  rows = tensile
     .replace("A,60", "A,140")
     .replace("B,70", "B,158")
     .replace("C,80", "C,176")
@@ -883,6 +820,7 @@ test "chambers in °F get one warning" with scenarios {
     Shelf life at 20 °C, until 50% is lost:
       75600 years (95% interval: 40000 to 143000)
     {hot_chamber_warning}
+
     Activation energy: 91.95 kJ/mol (95% interval: 87.32 to 96.59)
     ln A: 20.23 for A per day (95% interval: 18.95 to 21.5)
     Correlation of slope and intercept: -0.99895
@@ -895,14 +833,11 @@ test "chambers in °F get one warning" with scenarios {
 
     """
   with_tool(() => {
-    expect run_command("- --shelf 20 --loss 50", input: input) == CommandResult { stdout: expected }
-    expect run_command("- --shelf 20 --loss 50 --brief", input: input)
-      == CommandResult { stdout: "20,75600,40000,143000\n", stderr: hot_chamber_warning }
+    expect run_on(rows) == CommandResult { stdout: expected }
+    expect run_on(rows, "--shelf 20 --loss 50 --brief")
+      == CommandResult { stdout: "20,75600,40000,143000\n", stderr: "{hot_chamber_warning}\n" }
   })
 }
-
-const far_start_warning =
-  "Warning: the start is far from every reading: check that --start is in the file's unit.\n"
 
 // The 437-year paper's readings, as percentages of 1200.
 test "a start in another unit than the readings gets a warning" with scenarios {
@@ -914,6 +849,7 @@ test "a start in another unit than the readings gets a warning" with scenarios {
     Shelf life at 20 °C, until the value falls to 300:
       37.7 years (95% interval: 19.4 to 73.1)
     {far_start_warning}
+
     Decay: Ekenstam's law
     Starting value: 1200 (given)
     Activation energy: 100.4 kJ/mol (95% interval: 91.03 to 109.8)
@@ -927,11 +863,11 @@ test "a start in another unit than the readings gets a warning" with scenarios {
     D        90        4      0.000499        1.5%
 
     """
-  command = "- --shelf 20 --until 300 --start 1200 --decay ekenstam"
+  options = "--shelf 20 --until 300 --start 1200 --decay ekenstam"
   with_tool(() => {
-    expect run_command(command, input: header + rows) == CommandResult { stdout: expected }
-    expect run_command("{command} --brief", input: header + rows)
-      == CommandResult { stdout: "20,37.7,19.4,73.1\n", stderr: far_start_warning }
+    expect run_on(rows, options) == CommandResult { stdout: expected }
+    expect run_on(rows, "{options} --brief")
+      == CommandResult { stdout: "20,37.7,19.4,73.1\n", stderr: "{far_start_warning}\n" }
   })
 }
 
@@ -939,7 +875,7 @@ const at_120 = "A,120,0,80\nA,120,0,78.5\nA,120,12,55.1\nA,120,12,54.2\n"
 
 test "one third time, a chamber at 150 °C and a start at either limit get no warning"
     with scenarios {
-  input = header + at_120 + "B,135,0,79.2\nB,135,4,53.0\nC,150,0,79.6\nC,150,1,59.4\nC,150,2,45\n"
+  rows = at_120 + "B,135,0,79.2\nB,135,4,53.0\nC,150,0,79.6\nC,150,1,59.4\nC,150,2,45\n"
   expected = """
     Shelf life at 20 °C, until the value falls to 40:
       5310 years (95% interval: 719 to 39200)
@@ -956,25 +892,26 @@ test "one third time, a chamber at 150 °C and a start at either limit get no wa
 
     """
   with_tool(() => {
-    expect run_command("- --shelf 20 --until 40 --start 160", input: input)
-      == CommandResult { stdout: expected }
+    expect run_on(rows, "--shelf 20 --until 40 --start 160") == CommandResult { stdout: expected }
 
-    command = "- --shelf 20 --until 10 --brief --start"
-    expect run_command("{command} 22.5", input: input).stderr == ""
+    options = "--shelf 20 --until 10 --brief --start"
+    expect run_on(rows, "{options} 22.5").stderr == ""
     for beyond in ["22.499999999999996", "160.00000000000003"] {
-      expect run_command("{command} {beyond}", input: input).stderr == far_start_warning
+      expect run_on(rows, "{options} {beyond}").stderr == "{far_start_warning}\n"
     }
   })
 }
 
 test "the warning about two times comes first, and those about units come last" with scenarios {
-  input = header + at_120 + "C,150.5,0,79.6\nC,150.5,0,78.8\nC,150.5,2,45\nC,150.5,2,45.9\n"
-  warnings = two_times_warning
-    + "Warning: two chambers always fit a line, "
-    + "so the intervals assume that chambers differ by only 5%.\n"
-    + "Warning: the shelf is hotter than every chamber: check that --shelf is in °C.\n"
-    + hot_chamber_warning
-    + far_start_warning
+  rows = at_120 + "C,150.5,0,79.6\nC,150.5,0,78.8\nC,150.5,2,45\nC,150.5,2,45.9\n"
+  warnings = """
+    {two_times_warning}
+    {two_chambers_warning}
+    {hot_shelf_warning}
+    {hot_chamber_warning}
+    {far_start_warning}
+
+    """
   expected = """
     Shelf life at 155 °C, until the value falls to 10:
       0.00591 years (95% interval: 0.00496 to 0.00703)
@@ -989,10 +926,10 @@ test "the warning about two times comes first, and those about units come last" 
     C        150.5        4         0.278        2.1%
 
     """
-  command = "- --shelf 155 --until 10 --start 22.4"
+  options = "--shelf 155 --until 10 --start 22.4"
   with_tool(() => {
-    expect run_command(command, input: input) == CommandResult { stdout: expected }
-    expect run_command("{command} --brief", input: input)
+    expect run_on(rows, options) == CommandResult { stdout: expected }
+    expect run_on(rows, "{options} --brief")
       == CommandResult { stdout: "155,0.00591,0.00496,0.00703\n", stderr: warnings }
   })
 }
@@ -1006,8 +943,8 @@ test "a control character or a tab in a name doesn't split its chamber" with sce
     .replace("B,70,0,", "\u{1f}B\u{9d},70,0,")
     .replace("B,70,30,", "\u{1f}B\u{9d},70,30,")
   with_tool(() => {
-    outcome = run_command("- --shelf 20 --loss 50", input: pasted)
+    outcome = run_on(pasted)
     expect outcome.stdout.contains("216 years (95% interval: 144 to 323)")
-    expect outcome == run_command("- --shelf 20 --loss 50", input: clean)
+    expect outcome == run_on(clean)
   })
 }
