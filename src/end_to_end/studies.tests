@@ -43,3 +43,6 @@ pub const four_ovens = "A,60,0,100.6\nA,60,40,93.9\nA,60,80,90.2\nB,70,0,99.5\nB
 // Two chambers of three measurements each.
 pub const six_rows =
   "A,70,0,60.2\nA,70,30,53.1\nA,70,60,48.3\nB,90,0,60.5\nB,90,10,46.2\nB,90,20,36.4\n"
+
+// One hot chamber, with replicates at only two times.
+pub const at_120 = "A,120,0,80\nA,120,0,78.5\nA,120,12,55.1\nA,120,12,54.2\n"
