@@ -4,7 +4,8 @@ import server/scenarios { CommandResult, run_command }
 import ../helpers { varied_law, varied_question, varied_study }
 import ../main { run_on, with_tool }
 import ./messages {
-  already_there, bad_input, bad_options, hot_shelf_warning, refused, scatter_unseen_warning,
+  already_there, bad_input, bad_options, barely_aged_warning, better_law_warning, hot_shelf_warning,
+  refused, scatter_unseen_warning,
 }
 import ./studies { before_and_after, polymerization, tensile }
 
@@ -93,6 +94,16 @@ test "with --brief, the warnings go to standard error" with scenarios {
   with_tool(() => {
     expect run_on(before_and_after, "--shelf 95 --loss 50 --brief")
       == CommandResult { stdout: "95,0.0645,0.0263,0.159\n", stderr: warnings }
+  })
+}
+
+test "with --brief, a row by the wrong law comes with the warning of that" with scenarios {
+  with_tool(() => {
+    expect run_on(polymerization, "--shelf 20 --until 300 --brief") == CommandResult {
+      stdout: "20,29.2,2.67,318\n",
+      stderr: "{better_law_warning("ekenstam")}\n"
+        + "{barely_aged_warning("A")}\n{barely_aged_warning("B")}\n",
+    }
   })
 }
 

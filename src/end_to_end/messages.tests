@@ -61,6 +61,9 @@ pub fn all_repeated_warning(chamber: Str) -> Text {
     + "so the intervals may be too narrow."
 }
 
+pub const energy_may_be_zero_warning =
+  "Warning: the activation energy's interval reaches zero, so heat may have no effect."
+
 pub const hot_shelf_warning =
   "Warning: the shelf is hotter than every chamber: check that --shelf is in °C."
 

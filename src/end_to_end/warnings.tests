@@ -3,8 +3,9 @@
 import server/scenarios { CommandResult }
 import ../main { run_on, with_tool }
 import ./messages {
-  all_repeated_warning, barely_aged_warning, far_start_warning, faster_than_line_warning,
-  hot_chamber_warning, hot_shelf_warning, two_chambers_warning, two_times_warning,
+  all_repeated_warning, barely_aged_warning, energy_may_be_zero_warning, far_start_warning,
+  faster_than_line_warning, hot_chamber_warning, hot_shelf_warning, two_chambers_warning,
+  two_times_warning,
 }
 import ./studies { at_120, four_ovens, tensile }
 
@@ -115,6 +116,28 @@ test "room controls that contradict the answer are named, at the confidence that
     expect run_on(rows, "--shelf 23 --loss 5 --confidence 99")
       == CommandResult { stdout: at_99 + rest }
   })
+}
+
+test "an energy whose interval reaches zero gets a life, with a warning" with scenarios {
+  rows = "A,70,0,60.3\nA,70,20,49.6\nA,70,40,40.1\n"
+    + "B,80,0,59.8\nB,80,20,41.2\nB,80,40,28.9\n"
+    + "C,90,0,60.6\nC,90,20,43.3\nC,90,40,31.4\n"
+  expected = """
+    Shelf life at 20 °C, until 50% is lost:
+      0.745 years (95% interval: 1.53e-8 to 36300000)
+    {energy_may_be_zero_warning}
+
+    Activation energy: 25.02 kJ/mol (95% interval: -227.9 to 278)
+    ln A: 4.293 for A per day (95% interval: -81.91 to 90.5)
+    Correlation of slope and intercept: -0.99973
+
+    Chamber  °C  Samples  Rate per day  Std. error
+    A        70        3        0.0102        2.4%
+    B        80        3        0.0182        1.3%
+    C        90        3        0.0164        1.5%
+
+    """
+  with_tool(() => { expect run_on(rows) == CommandResult { stdout: expected } })
 }
 
 test "chambers in °F get one warning" with scenarios {
