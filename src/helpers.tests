@@ -29,11 +29,28 @@ pub fn exact_chamber(celsius: F64, rate: F64, start: F64 = 100.0) -> Chamber {
   chamber_of("at {celsius}", celsius, readings)
 }
 
-// Evenly spaced samples with 3% scatter, of a paper whose activation energy is 100 kJ/mol.
-pub fn noisy_chamber(celsius: F64, samples: Size, last_day: F64, edit rng: random.Rng) -> Chamber {
+// Three samples whose logarithms miss their line by 0.01, -0.02 and 0.01, while it falls by `drop`.
+pub fn scattered_chamber(celsius: F64, rate: F64, drop: F64 = 1.0) -> Chamber {
+  steps: List<(F64, F64)> = [(0, 0.01), (0.5, -0.02), (1, 0.01)]
+  readings = steps.map(((share, error)) => (share * drop / rate, (error - share * drop).exp()))
+  chamber_of("at {celsius}", celsius, readings)
+}
+
+// Evenly spaced samples of a paper whose activation energy is 100 kJ/mol. `scatter` is that of a
+// sample's logarithm, and the chamber ages `speed` times as fast as its temperature calls for.
+pub fn noisy_chamber(
+  celsius: F64,
+  samples: Size,
+  last_day: F64,
+  edit rng: random.Rng,
+  law: Law = :first_order,
+  scatter: F64 = 0.03,
+  speed: F64 = 1.0,
+) -> Chamber {
+  rate = true_rate(100, celsius) * speed
   readings = List.filled_by(samples, index => {
     days = last_day * F64(index) / F64(samples - 1)
-    (days, 100.0 * (0.03 * rng.normal() - true_rate(100, celsius) * days).exp())
+    (days, 100.0 * share_left(law, rate * days) * (scatter * rng.normal()).exp())
   })
 
   chamber_of("at {celsius}", celsius, readings)

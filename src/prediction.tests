@@ -2,8 +2,8 @@ import math
 import random
 import ./decay { Law }
 import ./helpers {
-  chamber_of, exact_chamber, loss_question, noisy_chamber, share_left, sped_up, true_rate,
-  varied_question, varied_study,
+  chamber_of, exact_chamber, loss_question, noisy_chamber, scattered_chamber, share_left, sped_up,
+  true_rate, varied_question, varied_study,
 }
 import ./measurements { Chamber }
 
@@ -46,13 +46,6 @@ test "exact data gives the true energy and life by either law, to either end and
       }
     }
   }
-}
-
-// Its logarithms miss their line by 0.01, -0.02 and 0.01, and the line drops by 1.
-fn scattered_chamber(celsius: F64, rate: F64) -> Chamber {
-  steps: List<(F64, F64)> = [(0, 0.01), (0.5, -0.02), (1, 0.01)]
-  readings = steps.map(((decayed, error)) => (decayed / rate, (error - decayed).exp()))
-  chamber_of("at {celsius}", celsius, readings)
 }
 
 fn log_margin(chambers: [Chamber], shelf: F64) -> F64 {
@@ -165,35 +158,28 @@ test "so is a start whose interval no float can hold" {
 table Study        | ovens: [F64]                   | samples: Int | days: [F64]              | scatter: F64 | chamber_scatter: F64 {
   two_chambers     | [70.0, 90.0]                   | 6            | []                       | 0.03         | 0.0
   few_samples      | [70.0, 90.0]                   | 3            | []                       | 0.03         | 0.0
-  uneven_two       | [70.0, 90.0]                   | 30           | []                       | 0.03         | 0.05
+  differing_two    | [70.0, 90.0]                   | 30           | []                       | 0.03         | 0.05
   three_chambers   | [70.0, 80.0, 90.0]             | 6            | []                       | 0.03         | 0.0
-  uneven_three     | [70.0, 80.0, 90.0]             | 12           | []                       | 0.01         | 0.1
-  uneven_five      | [50.0, 60.0, 70.0, 80.0, 90.0] | 6            | []                       | 0.03         | 0.1
+  differing_three  | [70.0, 80.0, 90.0]             | 12           | []                       | 0.01         | 0.1
+  differing_five   | [50.0, 60.0, 70.0, 80.0, 90.0] | 6            | []                       | 0.03         | 0.1
   before_and_after | [60.0, 70.0, 80.0, 90.0]       | 2            | []                       | 0.03         | 0.05
   same_duration    | [60.0, 70.0, 80.0, 90.0]       | 8            | [40.0; 4]                | 0.02         | 0.05
   one_barely_aged  | [50.0, 70.0, 80.0, 90.0]       | 6            | [30.0; 4]                | 0.03         | 0.0
   unequal_errors   | [60.0, 70.0, 80.0, 90.0]       | 8            | [90.0; 4]                | 0.01         | 0.05
   precise_three    | [50.0, 80.0, 90.0]             | 8            | [90.0; 3]                | 0.005        | 0.05
-  brief_middle_10  | [60.0, 70.0, 80.0, 90.0]       | 5            | [360.0, 20.0, 8.0, 20.0] | 0.01         | 0.1
-  brief_middle_14  | [60.0, 70.0, 80.0, 90.0]       | 5            | [360.0, 20.0, 8.0, 20.0] | 0.01         | 0.14
-  brief_middle_20  | [60.0, 70.0, 80.0, 90.0]       | 5            | [360.0, 20.0, 8.0, 20.0] | 0.01         | 0.2
+  unevenly_aged_10 | [60.0, 70.0, 80.0, 90.0]       | 5            | [360.0, 20.0, 8.0, 20.0] | 0.01         | 0.1
+  unevenly_aged_14 | [60.0, 70.0, 80.0, 90.0]       | 5            | [360.0, 20.0, 8.0, 20.0] | 0.01         | 0.14
+  unevenly_aged_20 | [60.0, 70.0, 80.0, 90.0]       | 5            | [360.0, 20.0, 8.0, 20.0] | 0.01         | 0.2
 }
 
 fn simulated_chambers(study: Study, law: Law, edit rng: random.Rng) -> List<Chamber> {
-  List.filled_by(study.ovens.size, oven => simulated_chamber(study, law, oven, edit rng))
-}
-
-fn simulated_chamber(study: Study, law: Law, oven: Size, edit rng: random.Rng) -> Chamber {
-  celsius = study.ovens[oven]
-  rate = true_rate(100, celsius) * (study.chamber_scatter * rng.normal()).exp()
   decayed = if law == :ekenstam { F64(0.6).expm1() } else { 0.6 }
-  last_day = study.days.get(oven) else (decayed / true_rate(100, celsius))
-  readings = List.filled_by(study.samples, index => {
-    days = last_day * F64(index) / F64(study.samples - 1)
-    (days, 100.0 * share_left(law, rate * days) * (study.scatter * rng.normal()).exp())
+  List.filled_by(study.ovens.size, oven => {
+    celsius = study.ovens[oven]
+    last_day = study.days.get(oven) else (decayed / true_rate(100, celsius))
+    speed = (study.chamber_scatter * rng.normal()).exp()
+    noisy_chamber(celsius, study.samples, last_day, edit rng, law, study.scatter, speed)
   })
-
-  chamber_of("at {celsius}", celsius, readings)
 }
 
 // The years until only the share `left` of a simulated paper's value is left.
@@ -318,7 +304,7 @@ test "each interval holds its truth as often as it says, at any level and for an
   allowed = 3.0 * (level * (1.0 - level) / F64(coverage.answered)).sqrt()
   for share in coverage.shares() {
     expect share >= level - allowed
-    if study is :uneven_two | :before_and_after { expect share <= level + allowed }
+    if study is :differing_two | :before_and_after { expect share <= level + allowed }
   }
 }
 

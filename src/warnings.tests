@@ -1,5 +1,5 @@
 import random
-import ./helpers { chamber_of, exact_chamber, loss_question, sped_up, true_rate }
+import ./helpers { chamber_of, exact_chamber, loss_question, scattered_chamber, sped_up, true_rate }
 import ./measurements { Chamber }
 
 fn warnings_for(chambers: [Chamber], shelf: F64 = 20.0) -> List<Warning> {
@@ -28,23 +28,14 @@ test "an energy that may be zero" {
   expect warnings_for(chambers) == [:energy_may_be_zero]
 }
 
-// Its logarithms drop by `drop`, and miss their line by 0.01, -0.02 and 0.01.
-fn scattered_chamber(name: Str, celsius: F64, drop: F64) -> Chamber {
-  steps: List<(F64, F64)> = [(0, 0.01), (0.5, -0.02), (1, 0.01)]
-  readings = steps.map(((share, error)) => {
-    (share * drop / true_rate(100, celsius), (error - share * drop).exp())
-  })
-
-  chamber_of(name, celsius, readings)
-}
-
 // A sample's variance is 0.0006, so the standard error of each chamber's drop is sqrt(0.0012).
 fn chamber_with_error(name: Str, celsius: F64, relative_error: F64) -> Chamber {
-  scattered_chamber(name, celsius, F64(0.0012).sqrt() / relative_error)
+  drop = F64(0.0012).sqrt() / relative_error
+  Chamber { ..scattered_chamber(celsius, true_rate(100, celsius), drop), name }
 }
 
 test "a standard error just over 25% gets a warning, and one just under doesn't" {
-  aged = [80.0, 90.0].map(oven => scattered_chamber("aged", oven, 1))
+  aged = [80.0, 90.0].map(oven => scattered_chamber(oven, true_rate(100, oven)))
   expect warnings_for(aged + [chamber_with_error("cool", 60, 0.2499999)]) == []
   expect warnings_for(aged + [chamber_with_error("cool", 60, 0.2500001)]) == [:barely_aged("cool")]
 }
