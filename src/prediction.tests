@@ -188,6 +188,15 @@ fn true_life(law: Law, shelf: F64, left: F64) -> F64 {
   decayed / true_rate(100, shelf) / 365.25
 }
 
+fn share_holding(intervals: [Interval], truth: F64) -> F64 {
+  F64(intervals.count(interval => interval.low <= truth <= interval.high)) / F64(intervals.size)
+}
+
+// Three times what chance would move the share of intervals that hold, over this many studies.
+fn allowance_for_chance(level: F64, studies: Int) -> F64 {
+  3.0 * (level * (1.0 - level) / F64(studies)).sqrt()
+}
+
 // Controls that only wobble are taken for decay in 2.5% of studies, which no rule can help.
 test "one oven with room controls seldom gets a life, since it would be wrong" {
   set_time_limit(120s)
@@ -201,8 +210,8 @@ test "one oven with room controls seldom gets a life, since it would be wrong" {
   expect predicted <= 80
 }
 
-// Chance moves the share of 2,000 studies by about 0.5%, so the test allows three times that. A
-// chamber that has barely aged often seems to gain, and then the study is refused.
+// A chamber that has barely aged often seems to gain, and then the study is refused. That earns no
+// wider allowance here.
 test "a 95% interval holds the true life in 95% of studies or more, but not in all" {
   set_time_limit(120s)
   study = each(Study.all)
@@ -221,14 +230,14 @@ test "a 95% interval holds the true life in 95% of studies or more, but not in a
   }
 
   expect predicted >= if study == :one_barely_aged { 1000 } else { 1980 }
-  expect F64(held) / F64(predicted) >= 0.935
+  expect F64(held) / F64(predicted) >= 0.95 - allowance_for_chance(0.95, 2000)
 
   // An estimated start adds its whole margin to the rate's, and then every interval may hold.
   if law == :first_order and end is :loss(_) { expect held < predicted }
 }
 
 // Each chamber's run is brief or long, for an error of about 15% or 2.5%. A study with a chamber
-// that has barely aged is warned, and may miss more often. The allowance for chance is as above.
+// that has barely aged is warned, and may miss more often.
 test "however unevenly its chambers have aged, an unwarned 95% interval holds as often as it says" {
   set_time_limit(120s)
   runs = [60.0, 70.0, 80.0, 90.0].map(oven => (oven, each(0.25, 1.5) / true_rate(100, oven)))
@@ -246,7 +255,8 @@ test "however unevenly its chambers have aged, an unwarned 95% interval holds as
     lives.push(predict(fit, loss_question(20)).years)
   }
 
-  expect share_holding(lives, true_life(:first_order, 20, 0.5)) >= 0.935
+  least = 0.95 - allowance_for_chance(0.95, lives.size)
+  expect share_holding(lives, true_life(:first_order, 20, 0.5)) >= least
 }
 
 const shelves = [-18.0, 20.0, 75.0, 110.0]
@@ -255,10 +265,6 @@ const shelves = [-18.0, 20.0, 75.0, 110.0]
 data Coverage { answered: Int, lives: List<F64>, energy: F64, log_factor: F64 }
 
 fn Coverage.shares(self) -> List<F64> { @lives + [@energy, @log_factor] }
-
-fn share_holding(intervals: [Interval], truth: F64) -> F64 {
-  F64(intervals.count(interval => interval.low <= truth <= interval.high)) / F64(intervals.size)
-}
 
 // `lives` has a share for each of the shelves. The start is given.
 fn coverage_of(study: Study, law: Law, confidence: Confidence) -> Coverage {
@@ -284,9 +290,8 @@ fn coverage_of(study: Study, law: Law, confidence: Confidence) -> Coverage {
   }
 }
 
-// The test allows three times what chance would move a share by. Where one kind of scatter is all
-// that shows, and any 5% that's assumed is true, the interval should be no wider than it needs to
-// be, either.
+// Where one kind of scatter is all that shows, and any 5% that's assumed is true, the interval
+// should be no wider than it needs to be, either.
 test "each interval holds its truth as often as it says, at any level and for any shelf" {
   set_time_limit(120s)
   study = each(Study.all)
@@ -301,7 +306,7 @@ test "each interval holds its truth as often as it says, at any level and for an
   }
 
   level = confidence / 100.0
-  allowed = 3.0 * (level * (1.0 - level) / F64(coverage.answered)).sqrt()
+  allowed = allowance_for_chance(level, coverage.answered)
   for share in coverage.shares() {
     expect share >= level - allowed
     if study is :differing_two | :before_and_after { expect share <= level + allowed }
@@ -309,7 +314,6 @@ test "each interval holds its truth as often as it says, at any level and for an
 }
 
 // The shelf is among the ovens and the end is near the start, so the start's doubt matters most.
-// The allowance for chance is as above.
 test "an estimated start, and a short life from it, hold as often as they say" {
   set_time_limit(120s)
   study = each(Study.all.filter(kind => kind.samples > 2))
@@ -325,7 +329,7 @@ test "an estimated start, and a short life from it, hold as often as they say" {
   }
 
   level = confidence / 100.0
-  least = level - 3.0 * (level * (1.0 - level) / 2000.0).sqrt()
+  least = level - allowance_for_chance(level, answers.size)
   expect share_holding(answers.map(answer => answer.start.interval()), 100) >= least
   expect share_holding(answers.map(answer => answer.years), true_life(law, 80, left)) >= least
 }
