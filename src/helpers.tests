@@ -56,6 +56,14 @@ pub fn noisy_chamber(
   chamber_of("at {celsius}", celsius, readings)
 }
 
+// Two to five chambers, which may share a temperature, and have aged anywhere from barely to well.
+pub fn small_study(most_samples: Size, edit rng: random.Rng) -> List<Chamber> {
+  List.filled_by(2 + rng.below(4), _ => {
+    celsius = [23.0, 60.0, 80.0, 90.0][rng.below(4)]
+    noisy_chamber(celsius, 2 + rng.below(most_samples - 1), F64(1 + rng.below(90)), edit rng)
+  })
+}
+
 // Two to six chambers, which may share a temperature, with two to six samples each at uneven times.
 // The paper, the samples' scatter and the chambers' all vary, and one chamber in five barely ages.
 // The paper follows either law. Most of these studies get a life.

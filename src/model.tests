@@ -3,7 +3,7 @@
 import random
 import ./arrhenius
 import ./decay { Law }
-import ./helpers { sped_up, varied_question, varied_study }
+import ./helpers { loss_question, small_study, sped_up, varied_question, varied_study }
 import ./lifespan { End }
 import ./measurements { Chamber, Sample }
 import ./prediction { Interval, Question }
@@ -259,6 +259,31 @@ test "a fit is refused just when the model finds no decay, or no energy" (seed: 
   }
 }
 
+// How many temperatures have a chamber whose rate is more than t standard errors.
+fn count_clear_temperatures(chambers: [Chamber], law: Law, confidence: F64) -> Int {
+  t = student.critical_value(confidence, sample_freedom(chambers))
+  clear = log_rates(chambers, law).filter(reading => reading.variance.sqrt() < 1.0 / t)
+  count_different(clear.map(reading => reading.x))
+}
+
+test "where scatter shows, a life takes clear decay at two temperatures, and no more" (seed: u64) {
+  var rng = random.new(seed)
+  for confidence in [50.0, 80.0, 95.0, 99.0, 99.9] {
+    chambers = small_study(5, edit rng)
+    if chambers.all(chamber => chamber.samples.size == 2) { continue }
+    asked = loss_question(20, 50, confidence)
+    for law in Law.all {
+      fit = arrhenius.fit(chambers, law) catch Refusal(_) { continue }
+      if count_clear_temperatures(chambers, law, confidence) < 2 {
+        expect report.answer(fit, asked) fails :unclear_decay
+      } else {
+        text = report.answer(fit, asked) catch :unbounded_life { continue }
+        expect text.starts_with("Shelf life")
+      }
+    }
+  }
+}
+
 // Half the chambers have their clocks start late, so that a study may have any number of day-0
 // readings.
 test "the start is refused just when the model lacks one, or finds it too low" (
@@ -372,14 +397,30 @@ fn modeled_warnings(chambers: [Chamber], law: Law, asked: Question) -> List<Text
   starts
 }
 
-// Returns the report.
-fn expect_modeled_warnings(chambers: [Chamber], law: Law, asked: Question) -> Text {
-  text = report.answer(arrhenius.fit(chambers, law), asked)
-  found = text.lines().filter(line => line.starts_with("Warning: "))
-  expected = modeled_warnings(chambers, law, asked)
-  expect found.size == expected.size
-  for index, start in expected { expect found[index].starts_with("Warning: {start}") }
-  text
+// Draws studies, and compares each with the model after `rewrite`. It goes on until `count` of
+// their reports have had the text `until`.
+fn expect_modeled_reports(
+  seed: u64,
+  law: Law,
+  count: Int = 5,
+  until: Str = "Shelf life",
+  rewrite: fn(edit List<Chamber>, edit random.Rng),
+) {
+  var rng = random.new(seed), seen = 0
+  while seen < count {
+    var chambers = varied_study(edit rng)
+    rewrite(edit chambers, edit rng)
+    asked = varied_question(edit rng)
+    text = report.answer(arrhenius.fit(chambers, law), asked) catch Refusal(_) { continue }
+
+    found = text.lines().filter(line => line.starts_with("Warning: "))
+    expected = modeled_warnings(chambers, law, asked)
+    expect found.size == expected.size
+    for index, start in expected { expect found[index].starts_with("Warning: {start}") }
+
+    expect_as_modeled(chambers, law, asked)
+    if text.contains(until) { seen += 1 }
+  }
 }
 
 // Some chambers are up to 20 times off the line, to either side.
@@ -387,18 +428,17 @@ test "a report has the model's warnings, in order, wherever its chambers lie" (
   seed: u64,
   law: Law,
 ) {
-  var rng = random.new(seed), contradicted = 0
-  while contradicted < 2 {
-    var chambers = varied_study(edit rng)
-    for edit chamber in chambers {
-      if rng.below(3) == 0 { chamber = sped_up(chamber, (6.0 * rng.float() - 3.0).exp()) }
-    }
-
-    asked = varied_question(edit rng)
-    text = expect_modeled_warnings(chambers, law, asked) catch Refusal(_) { continue }
-    expect_as_modeled(chambers, law, asked)
-    if text.contains("has aged faster") { contradicted += 1 }
-  }
+  expect_modeled_reports(
+    seed,
+    law,
+    count: 2,
+    until: "has aged faster",
+    (edit chambers, edit rng) => {
+      for edit chamber in chambers {
+        if rng.below(3) == 0 { chamber = sped_up(chamber, (6.0 * rng.float() - 3.0).exp()) }
+      }
+    },
+  )
 }
 
 // Pastes the samples in once or twice more, and shuffles them. Day 0 may be copied as -0. One copy
@@ -425,31 +465,11 @@ test "a report has the model's warnings and intervals, whichever rows are copied
   seed: u64,
   law: Law,
 ) {
-  var rng = random.new(seed), repeated = 0
-  while repeated < 3 {
-    var chambers = varied_study(edit rng)
+  expect_modeled_reports(seed, law, count: 3, until: "is repeated", (edit chambers, edit rng) => {
     for edit chamber in chambers {
       if rng.below(2) == 0 { chamber = with_copies(chamber, edit rng) }
     }
-
-    asked = varied_question(edit rng)
-    text = expect_modeled_warnings(chambers, law, asked) catch Refusal(_) { continue }
-    expect_as_modeled(chambers, law, asked)
-    if text.contains("is repeated") { repeated += 1 }
-  }
-}
-
-// Draws studies until five have had a life, and compares each with the model after `rewrite`.
-fn expect_modeled_reports(seed: u64, law: Law, rewrite: fn(edit List<Chamber>, edit random.Rng)) {
-  var rng = random.new(seed), answered = 0
-  while answered < 5 {
-    var chambers = varied_study(edit rng)
-    rewrite(edit chambers, edit rng)
-    asked = varied_question(edit rng)
-    _ = expect_modeled_warnings(chambers, law, asked) catch Refusal(_) { continue }
-    expect_as_modeled(chambers, law, asked)
-    answered += 1
-  }
+  })
 }
 
 // Keeps the first two samples, and adds up to three that are measured at the same times. Day 0 may

@@ -1,7 +1,7 @@
 import random
 import ./decay { Law }
 import ./helpers {
-  chamber_of, loss_question, noisy_chamber, varied_law, varied_question, varied_study,
+  chamber_of, loss_question, noisy_chamber, small_study, varied_law, varied_question, varied_study,
 }
 import ./refusal { Refusal }
 import ./measurements
@@ -61,65 +61,10 @@ test "nor do several, whatever is asked" (
   expect_no_nonsense(chambers, question)
 }
 
-// A plain model of the rule on clear decay, from the raw measurements and the textbook's sums.
-fn count_clear_temperatures(chambers: [measurements.Chamber], confidence: Confidence) -> Int {
-  var slopes = List<(F64, F64, F64)>(), squares = 0.0, freedom = 0
-  for chamber in chambers {
-    var n = 0.0, x = 0.0, y = 0.0, xx = 0.0, xy = 0.0
-    for sample in chamber.samples {
-      n += 1.0
-      x += sample.days
-      y += sample.value.ln()
-      xx += sample.days * sample.days
-      xy += sample.days * sample.value.ln()
-    }
-
-    spread = xx - x * x / n
-    slope = (xy - x * y / n) / spread
-    for sample in chamber.samples {
-      squares += (sample.value.ln() - y / n - slope * (sample.days - x / n)).powi(2)
-    }
-
-    slopes.push((chamber.celsius, slope, spread))
-    freedom += chamber.samples.size - 2
-  }
-
-  t = student.critical_value(confidence, freedom)
-  var clear = List<F64>()
-  for (celsius, slope, spread) in slopes {
-    if -slope > t * (squares / F64(freedom) / spread).sqrt() { clear.push_unique(celsius) }
-  }
-
-  clear.size
-}
-
-// Two to five chambers, which may share a temperature, and have aged anywhere from barely to well.
-fn drawn_study(most_samples: Size, edit rng: random.Rng) -> List<measurements.Chamber> {
-  List.filled_by(2 + rng.below(4), _ => {
-    celsius = [23.0, 60.0, 80.0, 90.0][rng.below(4)]
-    noisy_chamber(celsius, 2 + rng.below(most_samples - 1), F64(1 + rng.below(90)), edit rng)
-  })
-}
-
-test "where scatter shows, a life takes clear decay at two temperatures, and no more" (seed: u64) {
-  var rng = random.new(seed)
-  for confidence in [50.0, 80.0, 95.0, 99.0, 99.9] {
-    chambers = drawn_study(5, edit rng)
-    if chambers.all(chamber => chamber.samples.size == 2) { continue }
-    fit = arrhenius.fit(chambers) catch Refusal(_) { continue }
-    question = loss_question(20, 50, confidence)
-    if count_clear_temperatures(chambers, confidence) < 2 {
-      expect answer(fit, question) fails :unclear_decay
-    } else {
-      expect (answer(fit, question) catch :unbounded_life { continue }).starts_with("Shelf life")
-    }
-  }
-}
-
 test "a life is followed by a warning just when no chamber can show its scatter" (seed: u64) {
   var rng = random.new(seed)
   for most_samples in [2, 3] {
-    chambers = drawn_study(most_samples, edit rng)
+    chambers = small_study(most_samples, edit rng)
     question = loss_question(F64(rng.below(120)))
     text = answer(arrhenius.fit(chambers), question) catch Refusal(_) { continue }
     if chambers.all(chamber => chamber.samples.size == 2) {
