@@ -4,6 +4,7 @@ import ./measurements { Celsius, Chamber }
 import ./refusal { Refusal }
 import ./regression { Line, Point }
 import ./search
+import ./student { Confidence }
 
 pub const gas_constant = 0.008314462618  // in kJ/(mol K)
 
@@ -21,6 +22,16 @@ pub type Fit {
   claim @line.slope < 0.0 and energy_of(@line) > 0.0
   claim @rates.size >= 2 and @chamber_freedom == @rates.size - 2
   claim @sample_freedom >= 0 and @sample_freedom + @chamber_freedom > 0
+
+// False if every chamber has only two readings, or copies of two. Then the rates' standard errors
+// are only those of rounding.
+pub fn Fit.shows_scatter(self) -> Bool { @sample_freedom > 0 }
+
+// Student's t for the samples' scatter, or none if they don't show it. It's slow for many samples,
+// so a Prediction keeps it.
+pub fn Fit.sample_t(self, confidence: Confidence) -> F64? {
+  if @shows_scatter() { student.critical_value(confidence, @sample_freedom) } else { none }
+}
 
 pub fn reciprocal_kelvin(celsius: Celsius) -> F64 { 1.0 / (celsius + 273.15) }
 

@@ -33,7 +33,7 @@ pub type Prediction {
   pub readonly start: Start,
   pub readonly energy: Interval,      // in kJ/mol
   pub readonly log_factor: Interval,  // ln(A), where A is per day
-  pub readonly sample_t: F64,         // the t that judged clear decay, or 0 if no scatter shows
+  pub readonly sample_t: F64?,        // the t that judged clear decay, if the samples show scatter
 }
   claim is_sound(@years)
     and is_sound(@start.interval())
@@ -156,7 +156,11 @@ spec fn is_start_for(start: Start, fit: Fit, question: Question) -> Bool {
 pub fn predict(fit: Fit, question: Question) -> Prediction {
   claim (fails Refusal.unclear_decay) == may_be_scatter(fit, question.confidence)
   claim if succeeds {
-    identical(result.sample_t, factor_by_samples(fit, question.confidence))
+    match result.sample_t {
+      some(t) =>
+        fit.sample_freedom > 0 and identical(t, factor_by_samples(fit, question.confidence))
+      none => fit.sample_freedom == 0
+    }
   }
 
   // Once decay is clear, the start's two refusals are given just when they apply, in this order.
@@ -191,18 +195,17 @@ pub fn predict(fit: Fit, question: Question) -> Prediction {
       and reaches(result.log_factor, fit.line.height_at(0), factor * fit.line.variance_at(0).sqrt())
   }
 
-  var by_samples = 0.0
-  if fit.sample_freedom > 0 {
-    by_samples = student.critical_value(question.confidence, fit.sample_freedom)
-    if not is_clear_at_two_temperatures(fit.rates, by_samples) { fail Refusal.unclear_decay }
+  sample_t = fit.sample_t(question.confidence)
+  if sample_t is some(t) and not is_clear_at_two_temperatures(fit.rates, t) {
+    fail Refusal.unclear_decay
   }
 
-  start = start_of(fit, question, by_samples)
+  start = start_of(fit, question, sample_t)
   starts = start.interval()
   if question.end is :until(value) and not (value < starts.low) { fail Refusal.already_there }
 
   line = fit.line
-  multiplier = coverage_factor(fit, question.confidence, by_samples)
+  multiplier = coverage_factor(fit, question.confidence, sample_t)
 
   x = arrhenius.reciprocal_kelvin(question.shelf)
   log_rate = line.height_at(x)
@@ -222,21 +225,20 @@ pub fn predict(fit: Fit, question: Question) -> Prediction {
   are_sound = is_sound(years) and is_sound(starts) and is_sound(energy) and is_sound(log_factor)
   if not (years.low > 0.0 and are_sound) { fail Refusal.unbounded_life }
 
-  Prediction { years, start, energy, log_factor, sample_t: by_samples }
+  Prediction { years, start, energy, log_factor, sample_t }
 }
 
-fn start_of(fit: Fit, question: Question, t: F64) -> Start {
+fn start_of(fit: Fit, question: Question, sample_t: F64?) -> Start {
   if not lifespan.depends_on_start(fit.law, question.end) { return :not_needed }
   if question.start is some(value) { return :given(value) }
-  if fit.sample_freedom == 0 { fail Refusal.unknown_start }
 
-  log_start = fit.log_start else fail Refusal.unknown_start
+  (some(log_start), some(t)) = (fit.log_start, sample_t) else fail Refusal.unknown_start
   :estimated(around(log_start.mean, t * log_start.error).exp())
 }
 
-// A chamber's decay is clear if its rate is more than `t` times its standard error.
-fn is_clear_at_two_temperatures(rates: [Rate], t: F64) -> Bool {
-  clear = rates.filter(rate => t * rate.relative_error < 1.0)
+// A chamber's decay is clear if its rate is more than `sample_t` times its standard error.
+fn is_clear_at_two_temperatures(rates: [Rate], sample_t: F64) -> Bool {
+  clear = rates.filter(rate => sample_t * rate.relative_error < 1.0)
   clear.any(rate => rate.celsius != clear[0].celsius)
 }
 
@@ -249,21 +251,21 @@ fn Interval.exp(self) -> Interval {
 }
 
 // How many of the line's standard errors go on each side of an estimate. The samples' scatter gives
-// one answer, `by_samples`, and the chambers' scatter around the line gives another (Hartung and
+// one answer, `sample_t`, and the chambers' scatter around the line gives another (Hartung and
 // Knapp's). A few well-aged chambers can carry the line, and hide how far the others are from it,
 // so a line with equal weights gives a third. Taking the largest means that no kind of doubt is
 // hidden.
-fn coverage_factor(fit: Fit, confidence: Confidence, by_samples: F64) -> F64 {
+fn coverage_factor(fit: Fit, confidence: Confidence, sample_t: F64?) -> F64 {
   var by_chambers = 0.0, by_equal_weights = 0.0
   if fit.chamber_freedom > 0 {
     t = student.critical_value(confidence, fit.chamber_freedom)
     by_chambers = t * (fit.line.misfit / F64(fit.chamber_freedom)).sqrt()
-    if fit.sample_freedom > 0 and not fit.rates.any(rate => rate.has_barely_aged()) {
+    if fit.shows_scatter() and not fit.rates.any(rate => rate.has_barely_aged()) {
       unweighted = fit.unweighted_line
       scatter = (unweighted.misfit / F64(fit.chamber_freedom)).sqrt()
       by_equal_weights = t * scatter * (unweighted.slope_variance / fit.line.slope_variance).sqrt()
     }
   }
 
-  max(max(by_samples, by_chambers), by_equal_weights)
+  max(max(sample_t else 0.0, by_chambers), by_equal_weights)
 }

@@ -134,10 +134,10 @@ fn rounded(interval: Interval, count: Figures) -> (Text, Text, Text) {
 fn rate_table(fit: Fit) -> Text {
   var rows: List<List<Text>> = [["Chamber", "°C", "Samples", "Rate per day", "Std. error"]]
   for rate in fit.rates {
-    error = if fit.sample_freedom == 0 {
-      "unknown"
-    } else {
+    error = if fit.shows_scatter() {
       "{(100.0 * rate.relative_error).to_fixed(1)}%"
+    } else {
+      "unknown"
     }
 
     rows.push([rate.chamber, "{rate.celsius}", "{rate.sample_count}", show(rate.per_day, 3), error])

@@ -47,16 +47,16 @@ pub fn Warning.message(self) -> Text {
 
 // The samples show their scatter, the rate's error is over 25%, and the rate less t standard errors
 // is above the line's rate at its temperature.
-spec fn contradicts_line(rate: Rate, fit: Fit, t: F64) -> Bool {
+spec fn contradicts_line(rate: Rate, fit: Fit, sample_t: F64?) -> Bool {
   line_rate = fit.line.height_at(1.0 / (rate.celsius + 273.15)).exp()
-  fit.sample_freedom > 0
+  sample_t is some(t)
     and rate.relative_error > 0.25
     and rate.per_day - t * (rate.per_day * rate.relative_error) > line_rate
 }
 
 // The samples show their scatter, and the chosen law's score exceeds the other's times 1 + t² / f.
-spec fn is_outscored(fit: Fit, t: F64) -> Bool {
-  fit.sample_freedom > 0
+spec fn is_outscored(fit: Fit, sample_t: F64?) -> Bool {
+  sample_t is some(t)
     and fit.scores.chosen > fit.scores.other * (1.0 + t * t / F64(fit.sample_freedom))
 }
 
@@ -68,6 +68,8 @@ spec fn has_far_start(fit: Fit, predicted: Prediction) -> Bool {
 }
 
 pub fn find(fit: Fit, predicted: Prediction, shelf: Celsius) -> List<Warning> {
+  proved require (predicted.sample_t is not none) == (fit.sample_freedom > 0)
+
   // If the samples can't show their scatter, that's said first. If they can, it isn't said.
   claim if fit.sample_freedom == 0 {
     result.size > 0 and result[0] == :scatter_unseen
@@ -125,14 +127,10 @@ pub fn find(fit: Fit, predicted: Prediction, shelf: Celsius) -> List<Warning> {
   }
 
   var warnings = List<Warning>()
-  if fit.sample_freedom == 0 {
-    warnings.push(:scatter_unseen)
-  } else {
-    if other_law_fits_better(fit, predicted.sample_t) {
-      warnings.push(:better_law(fit.law.other()))
-    }
-
-    if not fit.rates.any(rate => rate.has_third_time) { warnings.push(:two_times) }
+  if not fit.shows_scatter() { warnings.push(:scatter_unseen) }
+  if other_law_fits_better(fit, predicted.sample_t) { warnings.push(:better_law(fit.law.other())) }
+  if fit.shows_scatter() and not fit.rates.any(rate => rate.has_third_time) {
+    warnings.push(:two_times)
   }
 
   if fit.chamber_freedom == 0 { warnings.push(:two_chambers) }
@@ -148,7 +146,8 @@ pub fn find(fit: Fit, predicted: Prediction, shelf: Celsius) -> List<Warning> {
   warnings
 }
 
-fn other_law_fits_better(fit: Fit, t: F64) -> Bool {
+fn other_law_fits_better(fit: Fit, sample_t: F64?) -> Bool {
+  t = sample_t else return false
   fit.scores.chosen > fit.scores.other * (1.0 + t * t / F64(fit.sample_freedom))
 }
 
@@ -158,7 +157,7 @@ fn is_far_from_readings(start: F64, rates: [Rate]) -> Bool {
     or rates.all(rate => 2.0 * start < rate.lowest_value)
 }
 
-fn about_aging(fit: Fit, t: F64) -> List<Warning> {
+fn about_aging(fit: Fit, sample_t: F64?) -> List<Warning> {
   claim every warning in result { warning is :barely_aged(_) | :faster_than_line(_) }
   claim every name: Text {
     result.has(:barely_aged(name))
@@ -166,23 +165,23 @@ fn about_aging(fit: Fit, t: F64) -> List<Warning> {
   }
 
   claim every name: Text {
-    result.has(:faster_than_line(name))
-      == any rate in fit.rates { rate.chamber == name and contradicts_line(rate, fit, t) }
+    result.has(:faster_than_line(name)) == any rate in fit.rates {
+      rate.chamber == name and contradicts_line(rate, fit, sample_t)
+    }
   }
 
   var warnings = List<Warning>()
   for rate in fit.rates {
     if not rate.has_barely_aged() { continue }
     warnings.push(:barely_aged(rate.chamber))
-    if fit.sample_freedom > 0 and is_clearly_above(rate, fit.line, t) {
-      warnings.push(:faster_than_line(rate.chamber))
-    }
+    if is_clearly_above(rate, fit.line, sample_t) { warnings.push(:faster_than_line(rate.chamber)) }
   }
 
   warnings
 }
 
-fn is_clearly_above(rate: Rate, line: Line, t: F64) -> Bool {
+fn is_clearly_above(rate: Rate, line: Line, sample_t: F64?) -> Bool {
+  t = sample_t else return false
   standard_error = rate.per_day * rate.relative_error
   line_rate = line.height_at(arrhenius.reciprocal_kelvin(rate.celsius)).exp()
   rate.per_day - t * standard_error > line_rate
@@ -199,9 +198,7 @@ fn about_repeats(fit: Fit) -> List<Warning> {
 
   var warnings = List<Warning>()
   for rate in fit.rates {
-    if fit.sample_freedom > 0 and rate.is_all_repeated {
-      warnings.push(:all_repeated(rate.chamber))
-    }
+    if fit.shows_scatter() and rate.is_all_repeated { warnings.push(:all_repeated(rate.chamber)) }
   }
 
   warnings
