@@ -2,8 +2,6 @@
 // reaches `log_life_margin` to each side, and these are about that margin.
 part of prediction
 
-import ./regression { Line }
-
 // The prover needs bounds, and these are far beyond what real measurements give.
 spec fn is_within_bounds(fit: Fit, confidence: Confidence) -> Bool {
   0.0 <= fit.line.center_x <= 10.0

@@ -1,11 +1,11 @@
 // Turns a fit into intervals: for a shelf life, and for the law's own two constants.
-part margins
+part factors, margins
 
 import ./arrhenius { Fit }
-import ./decay { Rate }
 import ./lifespan { End }
 import ./measurements { Celsius, Value }
 import ./refusal { Refusal }
+import ./regression { Line }
 import ./student { Confidence }
 
 pub data Question { shelf: Celsius, start: Value? = none, end: End, confidence: Confidence }
@@ -59,36 +59,6 @@ pub spec fn may_be_scatter(fit: Fit, confidence: Confidence) -> Bool {
       }
     }
   }
-}
-
-// The standard errors on each side of an estimate that the samples' scatter calls for.
-spec fn factor_by_samples(fit: Fit, confidence: Confidence) -> F64 {
-  if fit.sample_freedom < 1 { return 0.0 }
-  student.critical_value(confidence, fit.sample_freedom)
-}
-
-// And those that the chambers' scatter around the line calls for.
-spec fn factor_by_chambers(fit: Fit, confidence: Confidence) -> F64 {
-  if fit.chamber_freedom < 1 { return 0.0 }
-  student.critical_value(confidence, fit.chamber_freedom)
-    * (fit.line.misfit / F64(fit.chamber_freedom)).sqrt()
-}
-
-// And those that it calls for with equal weights: t times that slope's ordinary standard error,
-// over the final line's.
-spec fn factor_by_equal_weights(fit: Fit, confidence: Confidence) -> F64 {
-  if fit.sample_freedom < 1 or fit.chamber_freedom < 1 { return 0.0 }
-  if any rate in fit.rates { rate.relative_error > 0.25 } { return 0.0 }
-  student.critical_value(confidence, fit.chamber_freedom)
-    * (fit.unweighted_line.misfit / F64(fit.chamber_freedom)).sqrt()
-    * (fit.unweighted_line.slope_variance / fit.line.slope_variance).sqrt()
-}
-
-spec fn largest_factor(fit: Fit, confidence: Confidence) -> F64 {
-  max(
-    max(factor_by_samples(fit, confidence), factor_by_chambers(fit, confidence)),
-    factor_by_equal_weights(fit, confidence),
-  )
 }
 
 // The logarithm of the years from `start` to the question's end, at the line's rate for the shelf.
@@ -195,37 +165,38 @@ pub fn predict(fit: Fit, question: Question) -> Prediction {
       and reaches(result.log_factor, fit.line.height_at(0), factor * fit.line.variance_at(0).sqrt())
   }
 
-  sample_t = fit.sample_t(question.confidence)
-  if sample_t is some(t) and not is_clear_at_two_temperatures(fit.rates, t) {
-    fail Refusal.unclear_decay
-  }
+  sample_t = judge_decay(fit, question.confidence)
+  start = usable_start(fit, question, sample_t)
 
-  start = start_of(fit, question, sample_t)
-  starts = start.interval()
-  if question.end is :until(value) and not (value < starts.low) { fail Refusal.already_there }
+  factor = coverage_factor(fit, question.confidence, sample_t)
+  years = life_interval(fit, question, start.interval(), factor)
+  energy = energy_interval(fit.line, factor)
+  log_factor = intercept_interval(fit.line, factor)
 
-  line = fit.line
-  multiplier = coverage_factor(fit, question.confidence, sample_t)
-
-  x = arrhenius.reciprocal_kelvin(question.shelf)
-  log_rate = line.height_at(x)
-  margin = multiplier * line.variance_at(x).sqrt()
-  from_low = lifespan.log_years(fit.law, starts.low, question.end) - log_rate
-  from_high = lifespan.log_years(fit.law, starts.high, question.end) - log_rate
-  years = Interval {
-    low: min(from_low, from_high) - margin,
-    estimate: lifespan.log_years(fit.law, starts.estimate, question.end) - log_rate,
-    high: max(from_low, from_high) + margin,
-  }.exp()
-
-  energy_error = arrhenius.gas_constant * line.slope_variance.sqrt()
-  energy = around(arrhenius.energy_of(line), multiplier * energy_error)
-  log_factor = around(line.height_at(0), multiplier * line.variance_at(0).sqrt())
-
-  are_sound = is_sound(years) and is_sound(starts) and is_sound(energy) and is_sound(log_factor)
+  are_sound = [years, start.interval(), energy, log_factor].all(interval => is_sound(interval))
   if not (years.low > 0.0 and are_sound) { fail Refusal.unbounded_life }
 
   Prediction { years, start, energy, log_factor, sample_t }
+}
+
+// Returns the t by which decay is clear, or none if no scatter shows to judge it by.
+fn judge_decay(fit: Fit, confidence: Confidence) -> F64? {
+  sample_t = try fit.sample_t(confidence)
+
+  // A chamber's decay is clear if its rate is more than t times its standard error.
+  clear = fit.rates.filter(rate => sample_t * rate.relative_error < 1.0)
+  if clear.all(rate => rate.celsius == clear[0].celsius) { fail Refusal.unclear_decay }
+  sample_t
+}
+
+// Refuses a start that can't be estimated, or that may already be at the question's end.
+fn usable_start(fit: Fit, question: Question, sample_t: F64?) -> Start {
+  start = start_of(fit, question, sample_t)
+  if question.end is :until(value) and not (value < start.interval().low) {
+    fail Refusal.already_there
+  }
+
+  start
 }
 
 fn start_of(fit: Fit, question: Question, sample_t: F64?) -> Start {
@@ -236,10 +207,27 @@ fn start_of(fit: Fit, question: Question, sample_t: F64?) -> Start {
   :estimated(around(log_start.mean, t * log_start.error).exp())
 }
 
-// A chamber's decay is clear if its rate is more than `sample_t` times its standard error.
-fn is_clear_at_two_temperatures(rates: [Rate], sample_t: F64) -> Bool {
-  clear = rates.filter(rate => sample_t * rate.relative_error < 1.0)
-  clear.any(rate => rate.celsius != clear[0].celsius)
+// Each end takes whichever end of the start's interval moves it farther out.
+fn life_interval(fit: Fit, question: Question, start: Interval, factor: F64) -> Interval {
+  x = arrhenius.reciprocal_kelvin(question.shelf)
+  log_rate = fit.line.height_at(x)
+  margin = factor * fit.line.variance_at(x).sqrt()
+  from_low = lifespan.log_years(fit.law, start.low, question.end) - log_rate
+  from_high = lifespan.log_years(fit.law, start.high, question.end) - log_rate
+  Interval {
+    low: min(from_low, from_high) - margin,
+    estimate: lifespan.log_years(fit.law, start.estimate, question.end) - log_rate,
+    high: max(from_low, from_high) + margin,
+  }.exp()
+}
+
+fn energy_interval(line: Line, factor: F64) -> Interval {
+  error = arrhenius.gas_constant * line.slope_variance.sqrt()
+  around(arrhenius.energy_of(line), factor * error)
+}
+
+fn intercept_interval(line: Line, factor: F64) -> Interval {
+  around(line.height_at(0), factor * line.variance_at(0).sqrt())
 }
 
 fn around(estimate: F64, margin: F64) -> Interval {
@@ -248,24 +236,4 @@ fn around(estimate: F64, margin: F64) -> Interval {
 
 fn Interval.exp(self) -> Interval {
   Interval { low: @low.exp(), estimate: @estimate.exp(), high: @high.exp() }
-}
-
-// How many of the line's standard errors go on each side of an estimate. The samples' scatter gives
-// one answer, `sample_t`, and the chambers' scatter around the line gives another (Hartung and
-// Knapp's). A few well-aged chambers can carry the line, and hide how far the others are from it,
-// so a line with equal weights gives a third. Taking the largest means that no kind of doubt is
-// hidden.
-fn coverage_factor(fit: Fit, confidence: Confidence, sample_t: F64?) -> F64 {
-  var by_chambers = 0.0, by_equal_weights = 0.0
-  if fit.chamber_freedom > 0 {
-    t = student.critical_value(confidence, fit.chamber_freedom)
-    by_chambers = t * (fit.line.misfit / F64(fit.chamber_freedom)).sqrt()
-    if fit.shows_scatter() and not fit.rates.any(rate => rate.has_barely_aged()) {
-      unweighted = fit.unweighted_line
-      scatter = (unweighted.misfit / F64(fit.chamber_freedom)).sqrt()
-      by_equal_weights = t * scatter * (unweighted.slope_variance / fit.line.slope_variance).sqrt()
-    }
-  }
-
-  max(max(sample_t else 0.0, by_chambers), by_equal_weights)
 }
