@@ -11,8 +11,8 @@ pub const gas_constant = 0.008314462618  // in kJ/(mol K)
 // Only `fit` makes one, so whatever takes a Fit has had the refusals applied.
 pub type Fit {
   pub readonly law: Law,
-  pub readonly line: Line,             // ln(rate per day) against 1 / kelvin
-  pub readonly unweighted_line: Line,  // the same, with the chambers weighed equally
+  pub readonly line: Line,                // ln(rate per day) against 1 / kelvin
+  pub readonly equal_weights_line: Line,  // the same, as if each chamber had the least variance
   pub readonly rates: List<Rate>,
   pub readonly sample_freedom: Int,   // degrees of freedom for the scatter within the chambers
   pub readonly chamber_freedom: Int,  // and for the chambers' scatter around the line
@@ -75,10 +75,14 @@ pub fn fit(chambers: [Chamber], law: Law = :first_order) -> Fit {
   points = points_of(measured.rates)
   line = line_through(points, max(chamber_variance(points), least_chamber_variance))
   if not (decay.is_falling(line) and energy_of(line) > 0.0) { fail Refusal.energy_not_positive }
+
+  // No chamber has less variance than this in `line`. With more, this line's variances could
+  // overflow where that one's don't, and a good fit would be refused.
+  equal_weights_line = line_with_equal_weights(points, variance: least_chamber_variance)
   Fit {
     law,
     line,
-    unweighted_line: unweighted_line_through(points),
+    equal_weights_line,
     rates: measured.rates,
     sample_freedom: measured.freedom,
     chamber_freedom,
@@ -126,14 +130,14 @@ fn chamber_variance(points: [Point]) -> F64 {
   if points.size == 2 or line_through(points).misfit <= expected_misfit { return 0 }
 
   // This much would explain the misfit even if the samples had no scatter.
-  most = line_through(points.map(point => Point { ..point, weight: 1 })).misfit / expected_misfit
+  most = line_with_equal_weights(points, variance: 1).misfit / expected_misfit
   search.least_sufficient(0, most, tried => line_through(points, tried).misfit <= expected_misfit)
 }
 
-// Any equal weight gives the same line. No chamber has more than this one in the final line, so
-// floats can hold this line whenever they can hold that.
-fn unweighted_line_through(points: [Point]) -> Line {
-  line_through(points.map(point => Point { ..point, weight: 1.0 / least_chamber_variance }))
+// Takes every point to have this variance. Any variance gives the same line, and only scales its
+// misfit down and its own variances up. At 1, the misfit is the plain sum of squares.
+fn line_with_equal_weights(points: [Point], variance: F64) -> Line {
+  line_through(points.map(point => Point { ..point, weight: 1.0 / variance }))
 }
 
 fn line_through(points: [Point], added_variance: F64 = 0.0) -> Line {

@@ -59,3 +59,18 @@ test "a chamber that has barely aged has little say" {
   chambers = [70.0, 80.0, 90.0].map(oven => exact_chamber(oven, true_rate(100, oven)))
   expect energy_of(fit(chambers + [noisy]).line).is_near(100, 2)
 }
+
+test "the variance that equal weights share cancels out of the slope's ordinary error" {
+  points = [Point { x: 1, y: 1 }, Point { x: 2, y: 3 }, Point { x: 3, y: 2 }]
+  line = line_with_equal_weights(points, variance: each(1.0, least_chamber_variance))
+  expect line.slope.is_near(0.5, 1e-15)
+  expect (line.misfit * line.slope_variance).is_near(0.75, 1e-15)
+}
+
+// At these temperatures, a slope's variance overflows if the points have a variance of 1. So giving
+// both lines with equal weights the same variance would change one of these outcomes.
+test "at the limit of floats, chambers are fitted unless their disagreement has to be measured" {
+  agreeing = [exact_chamber(1e154, 0.01), exact_chamber(2e154, 0.02)]
+  expect fit(agreeing) succeeds
+  expect fit(agreeing + [exact_chamber(2e154, 0.0201)]) fails :out_of_range
+}

@@ -21,8 +21,8 @@ spec fn factor_by_equal_weights(fit: Fit, confidence: Confidence) -> F64 {
   if fit.sample_freedom < 1 or fit.chamber_freedom < 1 { return 0.0 }
   if any rate in fit.rates { rate.relative_error > 0.25 } { return 0.0 }
   student.critical_value(confidence, fit.chamber_freedom)
-    * (fit.unweighted_line.misfit / F64(fit.chamber_freedom)).sqrt()
-    * (fit.unweighted_line.slope_variance / fit.line.slope_variance).sqrt()
+    * (fit.equal_weights_line.misfit / F64(fit.chamber_freedom)).sqrt()
+    * (fit.equal_weights_line.slope_variance / fit.line.slope_variance).sqrt()
 }
 
 spec fn largest_factor(fit: Fit, confidence: Confidence) -> F64 {
@@ -43,12 +43,18 @@ fn coverage_factor(fit: Fit, confidence: Confidence, sample_t: F64?) -> F64 {
     chamber_t = student.critical_value(confidence, fit.chamber_freedom)
     by_chambers = chamber_t * (fit.line.misfit / F64(fit.chamber_freedom)).sqrt()
     if fit.shows_scatter() and not fit.rates.any(rate => rate.has_barely_aged()) {
-      unweighted = fit.unweighted_line
-      scatter = (unweighted.misfit / F64(fit.chamber_freedom)).sqrt()
-      by_equal_weights =
-        chamber_t * scatter * (unweighted.slope_variance / fit.line.slope_variance).sqrt()
+      by_equal_weights = equal_weights_factor(fit, chamber_t)
     }
   }
 
   max(max(by_samples, by_chambers), by_equal_weights)
+}
+
+// This is t times the ordinary standard error of the slope with equal weights, over the final
+// slope's. The weight that the chambers share multiplies that line's misfit and divides its slope's
+// variance, so it cancels here, though neither number means anything alone.
+fn equal_weights_factor(fit: Fit, chamber_t: F64) -> F64 {
+  line = fit.equal_weights_line
+  chamber_t * (line.misfit / F64(fit.chamber_freedom)).sqrt()
+    * (line.slope_variance / fit.line.slope_variance).sqrt()
 }
