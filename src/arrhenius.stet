@@ -1,6 +1,7 @@
 // Fits the Arrhenius law, ln(rate) = ln(A) - energy / (R × kelvin), to the chambers' rates.
 import ./decay { Law, LogStart, Rate, Scores }
 import ./measurements { Celsius, Chamber }
+import ./readings
 import ./refusal { Refusal }
 import ./regression { Line, Point }
 import ./search
@@ -18,6 +19,7 @@ pub type Fit {
   pub readonly chamber_freedom: Int,  // and for the chambers' scatter around the line
   pub readonly log_start: LogStart?,  // from the day-0 readings, if there are any
   pub readonly scores: Scores,
+  pub readonly readings: readings.Summary,
 }
   claim @line.slope < 0.0 and energy_of(@line) > 0.0
   claim @rates.size >= 2 and @chamber_freedom == @rates.size - 2
@@ -52,7 +54,7 @@ pub fn fit(chambers: [Chamber], law: Law = :first_order) -> Fit {
 
   // The samples show their scatter just when some chamber has three different readings.
   claim if succeeds {
-    (result.sample_freedom > 0) == any chamber in chambers { decay.can_show_scatter(chamber) }
+    (result.sample_freedom > 0) == any chamber in chambers { readings.can_show_scatter(chamber) }
   }
 
   // No chamber is dropped, and every sample is counted.
@@ -64,6 +66,8 @@ pub fn fit(chambers: [Chamber], law: Law = :first_order) -> Fit {
   claim if succeeds {
     (result.log_start is not none) == decay.has_unaged_sample(chambers)
   }
+
+  claim if succeeds { readings.is_summary_of(result.readings, chambers) }
 
   first = chambers.first() else fail Refusal.no_measurements
   if chambers.all(chamber => chamber.celsius == first.celsius) { fail Refusal.single_temperature }
@@ -88,6 +92,7 @@ pub fn fit(chambers: [Chamber], law: Law = :first_order) -> Fit {
     chamber_freedom,
     log_start: measured.log_start,
     scores: measured.scores,
+    readings: readings.summarize(chambers),
   }
 }
 

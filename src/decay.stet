@@ -2,7 +2,8 @@
 part laws
 
 import math
-import ./measurements { Celsius, Chamber, Value }
+import ./measurements { Celsius, Chamber }
+import ./readings
 import ./refusal { Refusal }
 import ./regression { Line }
 
@@ -14,10 +15,6 @@ pub data Rate {
   chamber: Text,
   celsius: Celsius,
   sample_count: Size,
-  is_all_repeated: Bool,  // every one of the samples has an equal
-  has_third_time: Bool,   // they're from three or more different times
-  lowest_value: Value,
-  highest_value: Value,
   per_day: F64,
   relative_error: F64,  // the standard error over the rate, which is also that of its logarithm
 }
@@ -42,46 +39,11 @@ pub spec fn are_rates_of(rates: [Rate], chambers: [Chamber]) -> Bool {
   rates.size == chambers.size and every index, rate in rates { is_rate_of(rate, chambers[index]) }
 }
 
-// True if the rate has the chamber's name, its temperature and the truth about its samples.
+// True if the rate has the chamber's name, its temperature and the count of its samples.
 pub spec fn is_rate_of(rate: Rate, chamber: Chamber) -> Bool {
   rate.chamber == chamber.name
     and rate.celsius == chamber.celsius
     and rate.sample_count == chamber.samples.size
-    and rate.is_all_repeated == has_each_sample_twice(chamber)
-    and rate.has_third_time == can_show_law(chamber)
-    and has_extremes_of(rate, chamber)
-}
-
-pub spec fn has_extremes_of(rate: Rate, chamber: Chamber) -> Bool {
-  (every sample in chamber.samples { rate.lowest_value <= sample.value <= rate.highest_value })
-    and (any sample in chamber.samples { sample.value == rate.lowest_value })
-    and any sample in chamber.samples { sample.value == rate.highest_value }
-}
-
-pub spec fn has_each_sample_twice(chamber: Chamber) -> Bool {
-  every index, sample in chamber.samples {
-    any other_index, other in chamber.samples { other_index != index and other == sample }
-  }
-}
-
-// Two readings always fit a line, and so do any copies of them. It takes a third to show scatter.
-pub spec fn can_show_scatter(chamber: Chamber) -> Bool {
-  any first in chamber.samples {
-    any second in chamber.samples {
-      any third in chamber.samples { first != second and first != third and second != third }
-    }
-  }
-}
-
-// Both laws fit any two times. It takes a third to tell them apart.
-pub spec fn can_show_law(chamber: Chamber) -> Bool {
-  any first in chamber.samples {
-    any second in chamber.samples {
-      any third in chamber.samples {
-        first.days != second.days and first.days != third.days and second.days != third.days
-      }
-    }
-  }
 }
 
 pub spec fn has_unaged_sample(chambers: [Chamber]) -> Bool {
@@ -95,7 +57,7 @@ pub spec fn has_unaged_sample(chambers: [Chamber]) -> Bool {
 pub fn measure(chambers: [Chamber], law: Law = :first_order) -> Decay {
   claim if succeeds {
     result.freedom >= 0
-      and (result.freedom > 0) == any chamber in chambers { can_show_scatter(chamber) }
+      and (result.freedom > 0) == any chamber in chambers { readings.can_show_scatter(chamber) }
   }
 
   claim if succeeds { are_rates_of(result.rates, chambers) }
@@ -121,7 +83,7 @@ pub fn measure(chambers: [Chamber], law: Law = :first_order) -> Decay {
   claim never (fails Refusal.single_temperature)
 
   trends = chambers.map(chamber => falling_trend(chamber, law))
-  shows_scatter = chambers.any(chamber => has_third_reading(chamber))
+  shows_scatter = chambers.any(chamber => readings.has_third_reading(chamber))
   freedom = if shows_scatter { chambers.sum(chamber => chamber.samples.size - 2) } else { 0 }
   misfit = math.sum_of(trends, trend => trend.misfit)
 
@@ -143,16 +105,10 @@ pub fn measure(chambers: [Chamber], law: Law = :first_order) -> Decay {
 fn rate_of(chamber: Chamber, trend: Trend, scatter: F64) -> Rate {
   claim if succeeds { is_rate_of(result, chamber) }
 
-  lowest = chamber.samples.min_by(sample => sample.value) else panic("a trend takes samples")
-  highest = chamber.samples.max_by(sample => sample.value) else panic("a trend takes samples")
   Rate {
     chamber: chamber.name,
     celsius: chamber.celsius,
     sample_count: chamber.samples.size,
-    is_all_repeated: is_all_repeated(chamber),
-    has_third_time: has_third_time(chamber),
-    lowest_value: lowest.value,
-    highest_value: highest.value,
     per_day: trend.per_day(),
     relative_error: scatter * trend.rate_error / trend.rate,
   }
@@ -179,40 +135,6 @@ fn estimate_start(chambers: [Chamber], pooled_scatter: F64) -> LogStart? {
   count = F64(logs.size)
   own_scatter = if logs.size > 1 { (squares_about_mean(logs) / (count - 1.0)).sqrt() } else { 0.0 }
   LogStart { mean: math.sum(logs) / count, error: max(own_scatter, pooled_scatter) / count.sqrt() }
-}
-
-fn has_third_reading(chamber: Chamber) -> Bool {
-  claim result == can_show_scatter(chamber)
-
-  first = chamber.samples.first() else return false
-  second = chamber.samples.first_where(sample => sample != first) else return false
-  chamber.samples.any(sample => sample != first and sample != second)
-}
-
-fn has_third_time(chamber: Chamber) -> Bool {
-  claim result == can_show_law(chamber)
-
-  first = chamber.samples.first() else return false
-  second = chamber.samples.first_where(sample => sample.days != first.days) else return false
-  chamber.samples.any(sample => sample.days != first.days and sample.days != second.days)
-}
-
-fn is_all_repeated(chamber: Chamber) -> Bool {
-  claim result == has_each_sample_twice(chamber)
-
-  // The lowest reading seldom has an equal, and then there's no need to sort.
-  samples = chamber.samples
-  lowest = samples.find_min_by(sample => sample.value) else return true
-  if not samples[..lowest].has(samples[lowest]) and not samples[lowest + 1..].has(samples[lowest]) {
-    return false
-  }
-
-  sorted = samples.sorted_by(sample => (sample.days, sample.value))
-  for index, sample in sorted {
-    if sorted.get(index - 1) != sample and sorted.get(index + 1) != sample { return false }
-  }
-
-  true
 }
 
 // True if the line drops by more than rounding could explain. The slope of flat data can come out

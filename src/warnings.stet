@@ -3,6 +3,7 @@ import ./arrhenius { Fit }
 import ./decay { Law, Rate }
 import ./measurements { Celsius }
 import ./prediction { Prediction }
+import ./readings
 import ./regression { Line }
 
 // Paper is seldom aged above this, so a higher number is likely to be in °F or kelvin.
@@ -63,8 +64,7 @@ spec fn is_outscored(fit: Fit, sample_t: F64?) -> Bool {
 // A given start was used, and it's above twice the highest value, or below half the lowest.
 spec fn has_far_start(fit: Fit, predicted: Prediction) -> Bool {
   :given(start) = predicted.start else return false
-  (every rate in fit.rates { start > 2.0 * rate.highest_value })
-    or every rate in fit.rates { 2.0 * start < rate.lowest_value }
+  start > 2.0 * fit.readings.highest_value or 2.0 * start < fit.readings.lowest_value
 }
 
 pub fn find(fit: Fit, predicted: Prediction, shelf: Celsius) -> List<Warning> {
@@ -88,7 +88,7 @@ pub fn find(fit: Fit, predicted: Prediction, shelf: Celsius) -> List<Warning> {
   // If they show their scatter, but no chamber has a third time, that's said next. Otherwise it
   // isn't.
   spec next = if is_outscored(fit, predicted.sample_t) { 1 } else { 0 }
-  claim if fit.sample_freedom > 0 and every rate in fit.rates { not rate.has_third_time } {
+  claim if fit.sample_freedom > 0 and not fit.readings.has_third_time {
     result.size > next and result[next] == :two_times
   } else {
     not result.has(:two_times)
@@ -109,9 +109,8 @@ pub fn find(fit: Fit, predicted: Prediction, shelf: Celsius) -> List<Warning> {
   }
 
   claim every name: Text {
-    result.has(:all_repeated(name)) == any rate in fit.rates {
-      rate.chamber == name and fit.sample_freedom > 0 and rate.is_all_repeated
-    }
+    result.has(:all_repeated(name))
+      == (fit.sample_freedom > 0 and fit.readings.repeated_chambers.has(name))
   }
 
   claim result.has(:energy_may_be_zero) == not (predicted.energy.low > 0.0)
@@ -129,9 +128,7 @@ pub fn find(fit: Fit, predicted: Prediction, shelf: Celsius) -> List<Warning> {
   var warnings = List<Warning>()
   if not fit.shows_scatter() { warnings.push(:scatter_unseen) }
   if other_law_fits_better(fit, predicted.sample_t) { warnings.push(:better_law(fit.law.other())) }
-  if fit.shows_scatter() and not fit.rates.any(rate => rate.has_third_time) {
-    warnings.push(:two_times)
-  }
+  if fit.shows_scatter() and not fit.readings.has_third_time { warnings.push(:two_times) }
 
   if fit.chamber_freedom == 0 { warnings.push(:two_chambers) }
   warnings.append(about_aging(fit, predicted.sample_t))
@@ -139,7 +136,7 @@ pub fn find(fit: Fit, predicted: Prediction, shelf: Celsius) -> List<Warning> {
   if predicted.energy.low <= 0.0 { warnings.push(:energy_may_be_zero) }
   if fit.rates.all(rate => rate.celsius < shelf) { warnings.push(:hot_shelf) }
   if fit.rates.any(rate => rate.celsius > max_likely_celsius) { warnings.push(:hot_chamber) }
-  if predicted.start is :given(start) and is_far_from_readings(start, fit.rates) {
+  if predicted.start is :given(start) and is_far_from_readings(start, fit.readings) {
     warnings.push(:far_start)
   }
 
@@ -152,9 +149,8 @@ fn other_law_fits_better(fit: Fit, sample_t: F64?) -> Bool {
 }
 
 // Doubling is exact, where halving a tiny value could round.
-fn is_far_from_readings(start: F64, rates: [Rate]) -> Bool {
-  rates.all(rate => start > 2.0 * rate.highest_value)
-    or rates.all(rate => 2.0 * start < rate.lowest_value)
+fn is_far_from_readings(start: F64, summary: readings.Summary) -> Bool {
+  start > 2.0 * summary.highest_value or 2.0 * start < summary.lowest_value
 }
 
 fn about_aging(fit: Fit, sample_t: F64?) -> List<Warning> {
@@ -191,15 +187,10 @@ fn is_clearly_above(rate: Rate, line: Line, sample_t: F64?) -> Bool {
 fn about_repeats(fit: Fit) -> List<Warning> {
   claim every warning in result { warning is :all_repeated(_) }
   claim every name: Text {
-    result.has(:all_repeated(name)) == any rate in fit.rates {
-      rate.chamber == name and fit.sample_freedom > 0 and rate.is_all_repeated
-    }
+    result.has(:all_repeated(name))
+      == (fit.sample_freedom > 0 and fit.readings.repeated_chambers.has(name))
   }
 
-  var warnings = List<Warning>()
-  for rate in fit.rates {
-    if fit.shows_scatter() and rate.is_all_repeated { warnings.push(:all_repeated(rate.chamber)) }
-  }
-
-  warnings
+  if not fit.shows_scatter() { return [] }
+  fit.readings.repeated_chambers.map(chamber => Warning.all_repeated(chamber))
 }
