@@ -1,5 +1,6 @@
 // Fits the Arrhenius law, ln(rate) = ln(A) - energy / (R × kelvin), to the chambers' rates.
-import ./decay { Law, LogStart, Rate, Scores }
+import ./day_zero { LogStart }
+import ./decay { Law, Rate, Scores }
 import ./measurements { Celsius, Chamber }
 import ./readings
 import ./refusal { Refusal }
@@ -64,7 +65,7 @@ pub fn fit(chambers: [Chamber], law: Law = :first_order) -> Fit {
   }
 
   claim if succeeds {
-    (result.log_start is not none) == decay.has_unaged_sample(chambers)
+    (result.log_start is not none) == day_zero.has_unaged_sample(chambers)
   }
 
   claim if succeeds { readings.is_summary_of(result.readings, chambers) }
@@ -74,7 +75,7 @@ pub fn fit(chambers: [Chamber], law: Law = :first_order) -> Fit {
 
   measured = decay.measure(chambers, law)
   chamber_freedom = chambers.size - 2
-  if measured.freedom == 0 and chamber_freedom == 0 { fail Refusal.nothing_to_spare }
+  if measured.scatter.freedom == 0 and chamber_freedom == 0 { fail Refusal.nothing_to_spare }
 
   points = points_of(measured.rates)
   line = line_through(points, max(chamber_variance(points), least_chamber_variance))
@@ -88,9 +89,9 @@ pub fn fit(chambers: [Chamber], law: Law = :first_order) -> Fit {
     line,
     equal_weights_line,
     rates: measured.rates,
-    sample_freedom: measured.freedom,
+    sample_freedom: measured.scatter.freedom,
     chamber_freedom,
-    log_start: measured.log_start,
+    log_start: day_zero.estimate_start(chambers, measured.scatter.deviation),
     scores: measured.scores,
     readings: readings.summarize(chambers),
   }

@@ -1,5 +1,5 @@
-// Finds each chamber's rate of decay, and what the samples say of the paper's starting value.
-part laws
+// Finds each chamber's rate of decay, with its standard error.
+part laws, scores
 
 import math
 import ./measurements { Celsius, Chamber }
@@ -24,15 +24,12 @@ const max_relative_error = 0.25
 
 pub fn Rate.has_barely_aged(self) -> Bool { @relative_error > max_relative_error }
 
-// The logarithm of the paper's starting value, with its standard error.
-pub data LogStart { mean: F64, error: F64 }
+// The samples' scatter around their chambers' lines, as a share of their values. `freedom` is the
+// number of samples beyond the two that each line needs. It's 0 if nothing shows the scatter, and
+// then `deviation` is only that of rounding.
+pub data Scatter { deviation: F64, freedom: Int }
 
-// How badly each law fits the samples. One that can't fit them at all has an infinite score.
-pub data Scores { chosen: F64, other: F64 }
-
-// `freedom` is the number of samples beyond the two that each chamber's line needs. It's 0 if
-// nothing shows the samples' scatter, and then each `relative_error` is only that of rounding.
-pub data Decay { rates: List<Rate>, freedom: Int, log_start: LogStart?, scores: Scores }
+pub data Decay { rates: List<Rate>, scatter: Scatter, scores: Scores }
 
 // True if there's one rate for each chamber, in order.
 pub spec fn are_rates_of(rates: [Rate], chambers: [Chamber]) -> Bool {
@@ -46,27 +43,17 @@ pub spec fn is_rate_of(rate: Rate, chamber: Chamber) -> Bool {
     and rate.sample_count == chamber.samples.size
 }
 
-pub spec fn has_unaged_sample(chambers: [Chamber]) -> Bool {
-  any chamber in chambers {
-    any sample in chamber.samples { sample.days == 0.0 }
-  }
-}
-
-// Each chamber has its own starting value. They share one estimate of the samples' scatter, so that
-// a chamber whose few samples line up by luck doesn't outweigh the others.
+// Each chamber has its own line, and so its own starting value.
 pub fn measure(chambers: [Chamber], law: Law = :first_order) -> Decay {
   claim if succeeds {
-    result.freedom >= 0
-      and (result.freedom > 0) == any chamber in chambers { readings.can_show_scatter(chamber) }
+    result.scatter.freedom >= 0
+      and (result.scatter.freedom > 0)
+        == any chamber in chambers { readings.can_show_scatter(chamber) }
   }
 
   claim if succeeds { are_rates_of(result.rates, chambers) }
-  claim if succeeds and result.freedom > 0 {
-    result.freedom == chambers.sum(chamber => chamber.samples.size - 2)
-  }
-
-  claim if succeeds {
-    (result.log_start is not none) == has_unaged_sample(chambers)
+  claim if succeeds and result.scatter.freedom > 0 {
+    result.scatter.freedom == chambers.sum(chamber => chamber.samples.size - 2)
   }
 
   // The chosen law alone gives the rates, and decides whether there are any.
@@ -83,26 +70,26 @@ pub fn measure(chambers: [Chamber], law: Law = :first_order) -> Decay {
   claim never (fails Refusal.single_temperature)
 
   trends = chambers.map(chamber => falling_trend(chamber, law))
-  shows_scatter = chambers.any(chamber => readings.has_third_reading(chamber))
-  freedom = if shows_scatter { chambers.sum(chamber => chamber.samples.size - 2) } else { 0 }
-  misfit = math.sum_of(trends, trend => trend.misfit)
-
-  // Perfect data would otherwise have infinite weight.
-  scatter = if freedom > 0 { max((misfit / F64(freedom)).sqrt(), resolution) } else { resolution }
-
+  scatter = pooled_scatter(chambers, trends)
   var rates = List<Rate>()
   for index, chamber in chambers { rates.push(rate_of(chamber, trends[index], scatter)) }
 
-  least_score = F64(freedom) * resolution * resolution
-  scores = Scores {
-    chosen: max(math.sum_of(trends, trend => trend.score), least_score),
-    other: max(score_of(law.other(), chambers), least_score),
-  }
-
-  Decay { rates, freedom, log_start: estimate_start(chambers, scatter), scores }
+  Decay { rates, scatter, scores: scores_of(chambers, law, trends, scatter.freedom) }
 }
 
-fn rate_of(chamber: Chamber, trend: Trend, scatter: F64) -> Rate {
+// The chambers share one estimate, so that one whose few samples line up by luck doesn't outweigh
+// the others. It's never 0, since perfect data would then have infinite weight.
+fn pooled_scatter(chambers: [Chamber], trends: [Trend]) -> Scatter {
+  if not chambers.any(chamber => readings.has_third_reading(chamber)) {
+    return Scatter { deviation: resolution, freedom: 0 }
+  }
+
+  freedom = chambers.sum(chamber => chamber.samples.size - 2)
+  misfit = math.sum_of(trends, trend => trend.misfit)
+  Scatter { deviation: max((misfit / F64(freedom)).sqrt(), resolution), freedom }
+}
+
+fn rate_of(chamber: Chamber, trend: Trend, scatter: Scatter) -> Rate {
   claim if succeeds { is_rate_of(result, chamber) }
 
   Rate {
@@ -110,31 +97,8 @@ fn rate_of(chamber: Chamber, trend: Trend, scatter: F64) -> Rate {
     celsius: chamber.celsius,
     sample_count: chamber.samples.size,
     per_day: trend.per_day(),
-    relative_error: scatter * trend.rate_error / trend.rate,
+    relative_error: scatter.deviation * trend.rate_error / trend.rate,
   }
-}
-
-// This can't fail, since the law that wasn't chosen mustn't cause a refusal.
-fn score_of(law: Law, chambers: [Chamber]) -> F64 {
-  math.sum_of(chambers, chamber => law.trend(chamber.samples)?.score else F64.infinity())
-}
-
-fn squares_about_mean(numbers: [F64]) -> F64 {
-  mean = math.sum(numbers) / F64(numbers.size)
-  math.sum_of(numbers, number => (number - mean).powi(2))
-}
-
-// A few day-0 readings can agree by luck, so their scatter is taken as at least the pooled one.
-fn estimate_start(chambers: [Chamber], pooled_scatter: F64) -> LogStart? {
-  claim (result is not none) == has_unaged_sample(chambers)
-
-  unaged = chambers.flat_map(chamber => chamber.samples.filter(sample => sample.days == 0.0))
-  if unaged.is_empty() { return none }
-
-  logs = unaged.map(sample => sample.value.ln())
-  count = F64(logs.size)
-  own_scatter = if logs.size > 1 { (squares_about_mean(logs) / (count - 1.0)).sqrt() } else { 0.0 }
-  LogStart { mean: math.sum(logs) / count, error: max(own_scatter, pooled_scatter) / count.sqrt() }
 }
 
 // True if the line drops by more than rounding could explain. The slope of flat data can come out

@@ -4,7 +4,7 @@ test "a value that halves every ten days" {
   decay = measure([chamber_of("A", 80, [(20, 25), (0, 100), (10, 50), (30, 12.5)])])
   expect decay.rates[0].per_day.is_near(0.06931471805599453, 1e-15)
   expect 0.0 < decay.rates[0].relative_error < 1e-8
-  expect decay.freedom == 2
+  expect decay.scatter.freedom == 2
 }
 
 // A's logarithms are 0, -1.3 and -2, which miss their line by 0.1, -0.2 and 0.1. So the variance of
@@ -14,15 +14,15 @@ test "the chambers share one estimate of scatter" {
     chamber_of("A", 80, [(0, 1), (1, F64(-1.3).exp()), (2, F64(-2).exp())]),
     chamber_of("B", 90, [(0, 1), (2, F64(-8).exp())]),
   ])
-  expect decay.freedom == 1
+  expect decay.scatter.freedom == 1
   expect decay.rates[0].relative_error.is_near(F64(0.03).sqrt(), 1e-12)
   expect decay.rates[1].relative_error.is_near(F64(0.03).sqrt() / 4.0, 1e-12)
 }
 
 test "equal readings are separate samples, once any chamber shows scatter" {
   tied = chamber_of("A", 80, [(0, 100), (0, 100), (5, 90), (5, 90)])
-  expect measure([tied]).freedom == 0
-  expect measure([tied, chamber_of("B", 90, [(0, 100), (0, 101), (5, 70)])]).freedom == 3
+  expect measure([tied]).scatter.freedom == 0
+  expect measure([tied, chamber_of("B", 90, [(0, 100), (0, 101), (5, 70)])]).scatter.freedom == 3
 }
 
 test "a chamber needs two times" {

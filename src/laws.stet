@@ -64,7 +64,7 @@ fn ekenstam_trend(samples: [Sample]) -> Trend? {
 fn ekenstam_score(reciprocals: [Point], line: Line) -> F64 {
   log_ratios = reciprocals.map(point => (line.height_at(point.x) / point.y).ln())
   if log_ratios.all(log => log.is_finite()) {
-    squares_about_mean(log_ratios)
+    regression.squares_about_mean(log_ratios)
   } else {
     F64.infinity()
   }

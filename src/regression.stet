@@ -37,6 +37,12 @@ pub fn fit_line(points: [Point]) -> Line? {
   Line { center_x, center_y, slope, center_variance, slope_variance, span, misfit }
 }
 
+// The misfit of a level line, with equal weights.
+pub fn squares_about_mean(numbers: [F64]) -> F64 {
+  mean = math.sum(numbers) / F64(numbers.size)
+  math.sum_of(numbers, number => (number - mean).powi(2))
+}
+
 pub fn Line.height_at(self, x: F64) -> F64 { @center_y + @slope * (x - @center_x) }
 
 // The variance of `height_at(x)`. In terms of the intercept a and the slope b, this is exactly
