@@ -19,10 +19,11 @@ pub data Rate {
   relative_error: F64,  // the standard error over the rate, which is also that of its logarithm
 }
 
-// Beyond this, the error of a rate's logarithm is no longer close to normal.
-const max_relative_error = 0.25
+// A chamber whose relative error is above this has barely aged. The error of its rate's logarithm
+// is then no longer close to normal.
+const barely_aged_error = 0.25
 
-pub fn Rate.has_barely_aged(self) -> Bool { @relative_error > max_relative_error }
+pub fn Rate.has_barely_aged(self) -> Bool { @relative_error > barely_aged_error }
 
 // The samples' scatter around their chambers' lines, as a share of their values. `freedom` is the
 // number of samples beyond the two that each line needs. It's 0 if nothing shows the scatter, and
