@@ -58,7 +58,7 @@ pub proof fn farther_shelf_is_never_surer(
 
   far_x = 1.0 / (far + 273.15)
   if far <= near { reciprocals_in_order(far, near) } else { reciprocals_in_order(near, far) }
-  variances_in_order(fit.line, near_x, far_x)
+  regression.farther_is_never_surer(fit.line, near_x, far_x)
   margins_in_order(
     largest_factor(fit, confidence),
     fit.line.variance_at(near_x),
@@ -70,13 +70,6 @@ proof fn reciprocals_in_order(cold: F64, hot: F64) {
   require -273.0 <= cold <= hot <= 1e6
 
   claim 0.0 <= 1.0 / (hot + 273.15) <= 1.0 / (cold + 273.15) <= 10.0
-}
-
-proof fn variances_in_order(line: Line, near: F64, far: F64) {
-  require 0.0 <= line.center_x <= near <= far <= 10.0 or 0.0 <= far <= near <= line.center_x <= 10.0
-  require 1e-30 <= line.center_variance <= 1e20, 0.0 <= line.slope_variance <= 1e20
-
-  claim 1e-30 <= line.variance_at(near) <= line.variance_at(far) <= 1e30
 }
 
 proof fn factors_in_order(less: F64, more: F64, variance: F64) {

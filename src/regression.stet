@@ -52,13 +52,18 @@ pub fn Line.variance_at(self, x: F64) -> F64 {
   @center_variance + distance * distance * @slope_variance
 }
 
-// Going farther from the points never makes the line look surer, even after rounding.
-// The prover needs upper bounds, and these are far above what real measurements give.
+// Going farther from the points' center, to either side, never makes the line look surer, even
+// after rounding. The prover needs upper bounds, and these are far above what real measurements
+// give.
 pub proof fn farther_is_never_surer(line: Line, near: F64, far: F64) {
-  require 0.0 <= line.center_x <= near <= far <= 1e20
+  require 0.0 <= line.center_x <= near <= far <= 1e20 or 0.0 <= far <= near <= line.center_x <= 1e20
   require 0.0 <= line.center_variance <= 1e20, 0.0 <= line.slope_variance <= 1e20
 
   claim line.variance_at(near) <= line.variance_at(far)
+
+  // These bounds let a caller's proof go on to take square roots.
+  claim line.center_variance <= line.variance_at(near)
+  claim if line.center_x <= 10.0 and far <= 10.0 { line.variance_at(far) <= 1e30 }
 }
 
 // The correlation between the errors of the slope and of the intercept at x = 0.
