@@ -66,11 +66,7 @@ pub fn summarize(chambers: [Chamber]) -> Summary {
   (lowest_value, highest_value) = extremes(chambers)
   Summary {
     has_third_time: chambers.any(chamber => has_third_time(chamber)),
-    repeated_chambers: chambers.filter_map(chamber => if is_all_repeated(chamber) {
-      chamber.name
-    } else {
-      none
-    }),
+    repeated_chambers: chambers.filter_map(chamber => name_if_repeated(chamber)),
     lowest_value,
     highest_value,
   }
@@ -107,6 +103,10 @@ fn has_three_different<K: Equal>(samples: [Sample], key: fn(Sample) -> K) -> Boo
   first = samples.first() else return false
   second = samples.first_where(sample => key(sample) != key(first)) else return false
   samples.any(sample => key(sample) != key(first) and key(sample) != key(second))
+}
+
+fn name_if_repeated(chamber: Chamber) -> Text? {
+  if is_all_repeated(chamber) { chamber.name } else { none }
 }
 
 fn is_all_repeated(chamber: Chamber) -> Bool {
